@@ -1,0 +1,16 @@
+# Notes
+
+## Open questions about the spec
+- **How does the order of preference settle a tie?** Here, from the left: of two splits with equally few changes, the winner has the more preferred font at the first letter where they differ.
+- **Is an undrawable letter a font change?** Here it isn't, since it has no font. The letters on its two sides count as neighbors, so they keep one font if they can.
+- **Can a font that has `é` draw `e` followed by a combining accent?** Here, only if it has those two characters, since not every renderer composes them. An app whose renderer does can pass its titles through `unicode.nfc` first.
+- **May a title be drawn in an optional font?** Here it may not. An optional font is one that the app could add, so only a catalog scan considers it.
+
+## Rules that must always hold
+1. A letter and its attached marks share one font, or are reported as undrawable together.
+2. No text is given to a font that can't draw it, and no letter is called undrawable if one of the app's fonts can draw it.
+3. Each title uses the fewest font changes possible.
+4. Ties are settled by the designers' order of preference.
+5. The runs joined together are exactly the original text.
+6. The index names exactly the fonts that can draw a character.
+7. If a scan says that a font would complete some number of titles, adding that font completes exactly that many.
