@@ -1,0 +1,116 @@
+// Every font's ranges, merged into one packed list of boundaries.
+//
+// A boundary begins a stretch of code points that have the same fonts, and names that set of fonts.
+// Each distinct set is stored once. A boundary takes 32 bits:
+//
+//     | its offset in its page: 11 bits | the id of its set: 21 bits |
+//
+// The rest of its code point is its page, which is kept in a directory that also narrows a search.
+// Ids can't run out, as there are no more sets than code points.
+
+import ./font_sets { Width }
+import ./ranges { CodePoint, Range, last_code_point }
+
+const id_bits = 21
+const page_size = 512
+const page_count = (last_code_point + 1) / page_size
+
+pub type SetId = u32 where it < 1 << id_bits
+
+type Boundary { bits: u32 }
+
+fn Boundary.new(code: CodePoint, set_id: SetId) -> Boundary {
+  claim result.offset() == code % page_size and result.set_id() == set_id
+
+  Boundary { bits: u32(code % page_size) * (1 << id_bits) + set_id }
+}
+
+fn Boundary.offset(self) -> Int { @bits / (1 << id_bits) }
+
+fn Boundary.set_id(self) -> SetId { @bits % (1 << id_bits) }
+
+pub type Coverage {
+  pub readonly width: Width,
+  sets: List<u64>,             // These lie end to end, in order of id.
+  boundaries: List<Boundary>,  // These are in order, and the first is at code point 0.
+  page_starts: List<u32>,      // How many boundaries come before each page, and then the total.
+}
+
+// From `code` on, `font` has one more range that covers it, or one fewer.
+type Edge { code: CodePoint, font: Size, step: Int }
+
+type Stretch { first: CodePoint, set_id: SetId }
+
+// Takes each font's ranges, which may be in any order and may overlap.
+pub fn Coverage.new(fonts: [[Range]]) -> Coverage {
+  width = font_sets.width_for(fonts.size)
+  edges = sorted_edges(fonts)
+  var depths = List.filled(fonts.size, 0), active = font_sets.empty(width)
+  var ids = Map<List<u64>, SetId>(), stretches = List<Stretch>()
+  var code: CodePoint = 0, rest = edges[..]
+  loop {
+    while rest is [edge, ..] and edge.code == code {
+      depths[edge.font] += edge.step
+      if depths[edge.font] > 0 {
+        font_sets.add(edit active, edge.font)
+      } else {
+        font_sets.remove(edit active, edge.font)
+      }
+
+      rest = rest[1..]
+    }
+
+    set_id = ids.get_or_insert(active, u32(ids.size))
+    if stretches.last()?.set_id != set_id { stretches.push(Stretch { first: code, set_id }) }
+    code = rest.first()?.code else break
+  }
+
+  Coverage {
+    width,
+    sets: ids.keys().flatten(),
+    boundaries: stretches.map(stretch => Boundary(stretch.first, stretch.set_id)),
+    page_starts: List.filled_by(page_count + 1, page => {
+      u32(stretches.partition_point(stretch => stretch.first < page * page_size))
+    }),
+  }
+}
+
+fn sorted_edges(fonts: [[Range]]) -> List<Edge> {
+  var edges = List<Edge>()
+  for font, covered in fonts {
+    for range in covered {
+      edges.push(Edge { code: range.first, font, step: 1 })
+      if range.last < last_code_point { edges.push(Edge { code: range.last + 1, font, step: -1 }) }
+    }
+  }
+
+  edges.sort_by_int(edge => edge.code)
+  edges
+}
+
+// Returns the id of the set of fonts that have `char`.
+pub fn Coverage.set_id(self, char: Char) -> SetId {
+  page = Int(char) / page_size
+  offset = Int(char) % page_size
+  start = Int(@page_starts[page])
+  in_page = @boundaries[start..@page_starts[page + 1]]
+
+  // If none of this page's boundaries has been passed, the stretch began in an earlier page.
+  passed = in_page.partition_point(boundary => boundary.offset() <= offset)
+  @boundaries[start + passed - 1].set_id()
+}
+
+pub fn Coverage.set(self, id: SetId) -> [u64] { @sets[Int(id) * @width..][..@width] }
+
+pub fn Coverage.fonts_for(self, char: Char) -> [u64] { @set(@set_id(char)) }
+
+// How large an index's tables are.
+pub data Footprint { stretches: Size, font_sets: Size, bytes: Int }
+
+pub fn Coverage.footprint(self) -> Footprint {
+  Footprint {
+    stretches: @boundaries.size,
+    font_sets: @sets.size / @width,
+    bytes: 8 * @sets.size + 4 * (@boundaries.size + @page_starts.size),
+  }
+}

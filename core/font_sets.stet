@@ -1,0 +1,38 @@
+// Sets of fonts, as one bit for each font. A font is its position in the order of preference, so
+// the lowest bit of a set is its most preferred font.
+//
+// A set is a slice of words, and not a BitSet, so that many sets can lie end to end in one list.
+// All the sets of one index have the same number of words, which is called their width.
+
+pub type Width = Int where 1 <= it <= 1 << 50
+
+pub fn width_for(font_count: Size) -> Width { max(font_count.ceil_div(64), 1) }
+
+pub fn empty(width: Width) -> List<u64> { List.filled(width, u64(0)) }
+
+fn bit_of(font: Size) -> u64 { u64(1) << (font % 64) }
+
+pub fn has(fonts: [u64], font: Size) -> Bool { (fonts[font / 64] & bit_of(font)) != 0 }
+
+pub fn add(edit fonts: [u64], font: Size) { fonts[font / 64] |= bit_of(font) }
+
+pub fn remove(edit fonts: [u64], font: Size) { fonts[font / 64] &= ~bit_of(font) }
+
+// Calls `visit` with each font of the set, most preferred first.
+pub fn each_font(fonts: [u64], visit: fn(Size)) {
+  for at, word in fonts {
+    var rest = word
+    while rest != 0 {
+      decreases rest
+
+      visit(at * 64 + rest.trailing_zeros())
+      rest &= rest - 1
+    }
+  }
+}
+
+pub fn list(fonts: [u64]) -> List<Size> {
+  var members = List<Size>()
+  each_font(fonts, font => members.push(font))
+  members
+}

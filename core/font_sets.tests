@@ -1,0 +1,26 @@
+type Step = add(u8) | remove(u8)
+
+test "a set of four words behaves like a Set" (steps: List<Step>) {
+  var fonts = empty(4), model = Set<Size>()
+  for step in steps {
+    match step {
+      :add(font) => {
+        add(edit fonts, font)
+        model.add(font)
+      }
+      :remove(font) => {
+        remove(edit fonts, font)
+        model.swap_remove(font)
+      }
+    }
+  }
+
+  expect list(fonts) == model.keys().sorted()
+  for font in 0..256 { expect has(fonts, font) == model.has(font) }
+}
+
+test width_for {
+  0  => 1
+  64 => 1
+  65 => 2
+}
