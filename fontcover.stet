@@ -2,9 +2,54 @@
 
 pub module
 
+import unicode
+import ./core/coverage { Coverage }
+import ./core/font_sets
 import ./core/ranges
 
 pub type CodePoint = ranges.CodePoint
-
 pub type Range = ranges.Range
 pub type InvalidRange = ranges.InvalidRange
+pub type Footprint = coverage.Footprint
+
+// A font's position in the list that its Index was made from.
+pub type FontId = Size
+
+pub data Font {
+  name: Text,
+  ranges: List<Range>,        // These may be in any order, and may overlap.
+  is_optional: Bool = false,  // The app could add this font, but can't draw with it yet.
+}
+
+pub type Index {
+  pub readonly names: List<Text>,  // Each font's name, by its FontId.
+  installed: List<u64>,            // The set of fonts that aren't optional.
+  coverage: Coverage,
+}
+
+// Joiners, variation selectors, direction marks and the like. A renderer needs no glyph for these,
+// and many fonts list none, so the index credits them to every font.
+const invisible_ranges: List<Range> = ranges_with("Default_Ignorable_Code_Point")
+
+fn ranges_with(property: Str) -> List<Range> {
+  ends = unicode.property_ranges(property) else panic("Unicode has no such property")
+  ends.chunks(2).map(pair => Range { first: pair[0], last: pair[1] })
+}
+
+// Takes the fonts in the designers' order of preference, with their favorite first.
+pub fn Index.new(fonts: [Font]) -> Index {
+  merged = Coverage(fonts.map(font => font.ranges + invisible_ranges))
+  var installed = font_sets.empty(merged.width)
+  for id, font in fonts {
+    if not font.is_optional { font_sets.add(edit installed, id) }
+  }
+
+  Index { names: fonts.map(font => font.name), installed, coverage: merged }
+}
+
+// Returns the fonts that can draw `char`, including optional ones, in order of preference.
+pub fn Index.fonts_for(self, char: Char) -> List<FontId> {
+  font_sets.list(@coverage.fonts_for(char))
+}
+
+pub fn Index.footprint(self) -> Footprint { @coverage.footprint() }

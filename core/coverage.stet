@@ -42,7 +42,7 @@ type Edge { code: CodePoint, font: Size, step: Int }
 type Stretch { first: CodePoint, set_id: SetId }
 
 // Takes each font's ranges, which may be in any order and may overlap.
-pub fn Coverage.new(fonts: [[Range]]) -> Coverage {
+pub fn Coverage.new(fonts: [List<Range>]) -> Coverage {
   width = font_sets.width_for(fonts.size)
   edges = sorted_edges(fonts)
   var depths = List.filled(fonts.size, 0), active = font_sets.empty(width)
@@ -75,7 +75,7 @@ pub fn Coverage.new(fonts: [[Range]]) -> Coverage {
   }
 }
 
-fn sorted_edges(fonts: [[Range]]) -> List<Edge> {
+fn sorted_edges(fonts: [List<Range>]) -> List<Edge> {
   var edges = List<Edge>()
   for font, covered in fonts {
     for range in covered {

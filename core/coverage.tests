@@ -1,5 +1,3 @@
-fn coverage_of(fonts: [List<Range>]) -> Coverage { Coverage(fonts.map(covered => covered[..])) }
-
 fn expect_right_fonts(coverage: Coverage, fonts: [List<Range>], code: Int) {
   char = Char.of(u32.of(code) else return) else return
   var expected = List<Size>()
@@ -14,7 +12,7 @@ test "a lookup agrees with the ranges, on both sides of each end" (
   fonts: List<List<Range>>,
   code: CodePoint,
 ) {
-  coverage = coverage_of(fonts)
+  coverage = Coverage(fonts)
   expect_right_fonts(coverage, fonts, code)
   for range in fonts.flatten() {
     for near in [range.first - 1, range.first, range.last, range.last + 1] {
@@ -27,7 +25,7 @@ test "every code point is right when ranges end at the edges of pages" {
   fonts = ["0-7ff 1000 10ffff", "7ff-800 fff 1001-2ffff", "", "10f800-10fffe 7f-80"].map(
     text => Range.parse_all(text)
   )
-  coverage = coverage_of(fonts)
+  coverage = Coverage(fonts)
   for code in 0..=last_code_point { expect_right_fonts(coverage, fonts, code) }
 }
 
@@ -36,12 +34,12 @@ test "hundreds of fonts can make thousands of sets" {
     List.filled_by(20, n => Range(n * 400 + font, n * 400 + font + n))
   })
 
-  coverage = coverage_of(fonts)
+  coverage = Coverage(fonts)
   expect coverage.footprint().font_sets > 5000
   for code in 0..8000 by 7 { expect_right_fonts(coverage, fonts, code) }
 }
 
 test "ranges that touch or overlap become one stretch, and equal sets are shared" {
-  footprint = coverage_of([Range.parse_all("50-5a 41-4f 45-55 61-7a")]).footprint()
+  footprint = Coverage([Range.parse_all("50-5a 41-4f 45-55 61-7a")]).footprint()
   expect footprint.stretches == 5 and footprint.font_sets == 2
 }

@@ -1,0 +1,16 @@
+import fontcover { Index }
+import ./samples { app_index }
+
+test "a character's fonts are listed in order of preference" {
+  index = app_index()
+  expect index.fonts_for('a').map(font => index.names[font])
+    == ["Brand", "Sans", "Japanese", "Korean"]
+  expect index.fonts_for('Ж') == [1]
+  expect index.fonts_for('ሀ').is_empty()
+}
+
+test "every font can draw an invisible character" {
+  expect app_index().fonts_for(each('\u{200d}', '\u{200f}', '\u{fe0f}', '\u{e0100}')).size == 7
+}
+
+test "an index may have no fonts" (char: Char) { expect Index([]).fonts_for(char).is_empty() }
