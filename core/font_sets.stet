@@ -18,6 +18,20 @@ pub fn add(edit fonts: [u64], font: Size) { fonts[font / 64] |= bit_of(font) }
 
 pub fn remove(edit fonts: [u64], font: Size) { fonts[font / 64] &= ~bit_of(font) }
 
+pub fn is_empty(fonts: [u64]) -> Bool { fonts.all(word => word == 0) }
+
+// Keeps only the fonts that are also in `other`.
+pub fn intersect(edit fonts: [u64], other: [u64]) {
+  require fonts.size == other.size
+
+  for at, word in other { fonts[at] &= word }
+}
+
+pub fn most_preferred(fonts: [u64]) -> Size? {
+  at = try fonts.find_where(word => word != 0)
+  at * 64 + fonts[at].trailing_zeros()
+}
+
 // Calls `visit` with each font of the set, most preferred first.
 pub fn each_font(fonts: [u64], visit: fn(Size)) {
   for at, word in fonts {

@@ -16,6 +16,8 @@ test "a set of four words behaves like a Set" (steps: List<Step>) {
   }
 
   expect list(fonts) == model.keys().sorted()
+  expect most_preferred(fonts) == model.keys().min()
+  expect is_empty(fonts) == model.is_empty()
   for font in 0..256 { expect has(fonts, font) == model.has(font) }
 }
 
