@@ -2,9 +2,13 @@
 
 pub module
 
+part splitting
+
 import unicode
+import ./core/clusters { each_cluster }
 import ./core/coverage { Coverage }
 import ./core/font_sets
+import ./core/planner
 import ./core/ranges
 
 pub type CodePoint = ranges.CodePoint

@@ -104,6 +104,11 @@ pub fn Coverage.set(self, id: SetId) -> [u64] { @sets[Int(id) * @width..][..@wid
 
 pub fn Coverage.fonts_for(self, char: Char) -> [u64] { @set(@set_id(char)) }
 
+// Removes from `fonts` any that lacks a character of `text`.
+pub fn Coverage.narrow(self, edit fonts: [u64], text: Str) {
+  for char in text.chars { font_sets.intersect(edit fonts, @fonts_for(char)) }
+}
+
 // How large an index's tables are.
 pub data Footprint { stretches: Size, font_sets: Size, bytes: Int }
 

@@ -1,5 +1,6 @@
-// Fonts for the other tests to share.
+// Fonts and titles for the other tests to share.
 import fontcover { Font, Index, Range }
+import random
 
 pub fn font(name: Str, ranges: Str) -> Font { Font { name, ranges: Range.parse_all(ranges) } }
 
@@ -17,4 +18,45 @@ pub fn app_index() -> Index {
     optional_font("Thai", "20 e01-e5b"),
     optional_font("Korean", "20-7e ac00-d7a3"),
   ])
+}
+
+// Generated fonts and titles use few characters, so that they overlap in many ways.
+pub table Symbol     | char: Char {
+  a                  | 'a'
+  b                  | 'b'
+  space              | ' '
+  carriage_return    | '\r'
+  line_feed          | '\n'
+  cyrillic           | 'Ж'
+  han                | '東'
+  acute              | '\u{301}'
+  burmese_vowel      | '\u{102c}'
+  arabic_number_sign | '\u{600}'  // This attaches to the character after it.
+  joiner             | '\u{200d}'
+  emoji              | '🎤'
+  flag_half          | '\u{1f1ef}'
+}
+
+pub fn title_of(symbols: [Symbol]) -> Text { symbols.map(symbol => "{symbol.char}").join("") }
+
+pub fn random_title(edit rng: random.Rng) -> Text {
+  title_of(List.filled_by(rng.below(16), _ => Symbol.all[rng.below(Symbol.all.size)]))
+}
+
+// Returns up to six fonts that have some of the symbols. At times there are many empty fonts among
+// them, so that a set takes several words.
+pub fn random_fonts(edit rng: random.Rng) -> List<Font> {
+  var fonts = List<Font>()
+  percent_covered = 30 + rng.below(60)
+  for _ in 0..rng.below(7) {
+    if rng.below(6) == 0 {
+      fonts.grow_by(rng.below(70), Font { name: "empty", ranges: [] })
+    }
+
+    covered = Symbol.all.filter(_ => rng.below(100) < percent_covered)
+    ranges = covered.map(symbol => Range(Int(symbol.char), Int(symbol.char)))
+    fonts.push(Font { name: "random", ranges, is_optional: rng.below(3) == 0 })
+  }
+
+  fonts
 }

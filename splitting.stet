@@ -1,0 +1,43 @@
+// Splits a title into runs that each have one font.
+
+part of fontcover
+
+pub data Run {
+  text: Str,      // This borrows the title.
+  start: Size,    // Where the text begins in the title, in bytes.
+  font: FontId?,  // This is none if the text is undrawable.
+}
+
+// Splits `title` with the fewest font changes, using only the fonts that aren't optional. Of two
+// splits that tie, the winner has the more preferred font at the first letter where they differ.
+//
+// A letter and its marks are never parted. If no one font has them all, they go in a run with no
+// font, which doesn't count as a change.
+pub fn Index.split(self, title: Str) -> List<Run> {
+  from title
+
+  var ends = List<Size>(), options = List<u64>(), end = 0
+  each_cluster(title, cluster => {
+    end += cluster.size
+    ends.push(end)
+    options.extend(@installed)
+    @coverage.narrow(edit options.last_items(@coverage.width), cluster)
+  })
+
+  join_runs(title, ends, planner.choose_fonts(options, @coverage.width))
+}
+
+// Takes where each piece of the title ends and its font, and joins neighbors that have the same
+// one.
+fn join_runs(title: Str, ends: [Size], fonts: [FontId?]) -> List<Run> {
+  from title
+
+  var runs = List<Run>(), start = 0
+  for piece, font in fonts {
+    if piece + 1 < fonts.size and fonts[piece + 1] == font { continue }
+    runs.push(Run { text: title[start..ends[piece]], start, font })
+    start = ends[piece]
+  }
+
+  runs
+}

@@ -1,0 +1,78 @@
+import fontcover { Font, FontId, Index }
+import random
+import ./model
+import ./samples { Symbol, app_index, font, random_fonts, random_title, title_of }
+
+fn shown(index: Index, title: Str) -> Text {
+  index.split(title)
+    .map(run => "{if run.font is some(id) { index.names[id][..] } else { "?" }}[{run.text}]")
+    .join(" ")
+}
+
+fn in_app_fonts(title: Str) -> Text { shown(app_index(), title) }
+
+test "a title that one font can draw gets the best such font" {
+  expect in_app_fonts("Déjà Vu") == "Brand[Déjà Vu]"
+  expect in_app_fonts("Dvořák") == "Sans[Dvořák]"
+  expect in_app_fonts("Love in 東京") == "Japanese[Love in 東京]"
+  expect in_app_fonts("") == ""
+}
+
+test "a shared character goes to the more preferred of its neighbors" {
+  expect in_app_fonts("حبيبي (Live)") == "Arabic[حبيبي] Brand[ (Live)]"
+  expect in_app_fonts("Live: حبيبي") == "Brand[Live: ] Arabic[حبيبي]"
+  expect in_app_fonts("東京 to Москва") == "Japanese[東京] Sans[ to Москва]"
+}
+
+test "a letter goes where its marks can follow" {
+  expect in_app_fonts("東e\u{301}") == "Japanese[東] Sans[e\u{301}]"
+  expect in_app_fonts("No. 1\u{fe0f}\u{20e3}") == "Brand[No. ] Emoji[1\u{fe0f}\u{20e3}]"
+  expect in_app_fonts("👩\u{200d}🎤") == "Emoji[👩\u{200d}🎤]"
+}
+
+test "a letter and a mark that share no font are undrawable together" {
+  expect in_app_fonts("a東\u{301}b") == "Brand[a] ?[東\u{301}] Brand[b]"
+}
+
+test "an optional font isn't drawn with, and the gap doesn't cause a change" {
+  expect in_app_fonts("Hi 사랑 Мир") == "Sans[Hi ] ?[사랑] Sans[ Мир]"
+}
+
+test "an invisible character doesn't cause a change" {
+  expect in_app_fonts("\u{200f}حبيبي\u{200f}") == "Arabic[\u{200f}حبيبي\u{200f}]"
+}
+
+test "a composed letter doesn't stand in for its parts" {
+  expect shown(Index([font("Latin", "20-7e e9")]), "ée\u{301}") == "Latin[é] ?[e\u{301}]"
+}
+
+fn expect_same_as_model(fonts: [Font], index: Index, title: Str) {
+  runs = index.split(title)
+  var joined = "", letters = List<Text>(), chosen = List<FontId?>()
+  for at, run in runs {
+    expect run.start == joined.size and not run.text.is_empty()
+    expect at == 0 or runs[at - 1].font != run.font
+    joined.add(run.text)
+    letters.append(model.letters(run.text))
+    chosen.grow_to(letters.size, run.font)
+  }
+
+  expect joined == title
+  expect letters == model.letters(title)
+  expect chosen == model.letter_fonts(fonts, title)
+}
+
+test "random titles in random fonts are split as the model splits them" (seed: u64) {
+  var rng = random.new(seed)
+  fonts = random_fonts(edit rng)
+  index = Index(fonts)
+  for _ in 0..40 { expect_same_as_model(fonts, index, random_title(edit rng)) }
+}
+
+test "any text in any fonts is split as the model splits it" (
+  fonts: List<Font>,
+  text: Text,
+  symbols: List<Symbol>,
+) {
+  expect_same_as_model(fonts, Index(fonts), text + title_of(symbols))
+}
