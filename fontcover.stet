@@ -2,7 +2,7 @@
 
 pub module
 
-part splitting
+part scanning, splitting
 
 import unicode
 import ./core/clusters { each_cluster }
@@ -10,6 +10,7 @@ import ./core/coverage { Coverage }
 import ./core/font_sets
 import ./core/planner
 import ./core/ranges
+import ./core/tally { Tally }
 
 pub type CodePoint = ranges.CodePoint
 pub type Range = ranges.Range

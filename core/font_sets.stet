@@ -20,6 +20,16 @@ pub fn remove(edit fonts: [u64], font: Size) { fonts[font / 64] &= ~bit_of(font)
 
 pub fn is_empty(fonts: [u64]) -> Bool { fonts.all(word => word == 0) }
 
+pub fn overlap(fonts: [u64], other: [u64]) -> Bool {
+  require fonts.size == other.size
+
+  for at, word in other {
+    if (fonts[at] & word) != 0 { return true }
+  }
+
+  false
+}
+
 // Keeps only the fonts that are also in `other`.
 pub fn intersect(edit fonts: [u64], other: [u64]) {
   require fonts.size == other.size

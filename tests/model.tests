@@ -1,5 +1,5 @@
 // A slow, plain version of the package, which shares none of its code.
-import fontcover { Font, FontId }
+import fontcover { Font, FontId, Gain, Missing, Report }
 import unicode
 
 pub fn has_char(font: Font, char: Char) -> Bool {
@@ -53,4 +53,51 @@ pub fn letter_fonts(fonts: [Font], title: Str) -> List<FontId?> {
   var chosen = best_of(ways).fonts.map(font => some(font))
   for at in undrawable { chosen.insert(at, none) }
   chosen
+}
+
+fn is_drawable(fonts: [Font], letter: Str) -> Bool { fonts.any(font => can_draw(font, letter)) }
+
+fn count_incomplete(fonts: [Font], titles: [Text]) -> Int {
+  titles.count(title => letters(title).any(letter => not is_drawable(fonts, letter)))
+}
+
+fn missing_chars(fonts: [Font], text: Str) -> List<Char> {
+  text.char_list().filter(char => not is_drawable(fonts, "{char}"))
+}
+
+fn missing_combinations(fonts: [Font], title: Str) -> List<Text> {
+  letters(title)
+    .filter(letter => not is_drawable(fonts, letter) and missing_chars(fonts, letter).is_empty())
+}
+
+fn ranked<T: Key + Copy + Ordered>(by_title: [List<T>]) -> List<Missing<T>> {
+  Set.of(by_title.flatten())
+    .keys()
+    .sorted()
+    .map(what => Missing {
+      what,
+      titles: by_title.count(found => found.has(what)),
+      first_title: by_title.find_where(found => found.has(what)) else panic("it came from a title"),
+    })
+    .sorted_by(missing => -missing.titles)
+}
+
+// Finds each gain by adding the font and counting again.
+pub fn report(fonts: [Font], titles: [Text]) -> Report {
+  installed = fonts.filter(font => not font.is_optional)
+  incomplete_titles = count_incomplete(installed, titles)
+  var gains = List<Gain>()
+  for id, font in fonts {
+    if not font.is_optional { continue }
+    left = count_incomplete(installed + [Font { ..font, is_optional: false }], titles)
+    gains.push(Gain { font: id, titles: incomplete_titles - left })
+  }
+
+  Report {
+    titles: titles.size,
+    incomplete_titles,
+    missing_chars: ranked(titles.map(title => missing_chars(fonts, title))),
+    missing_combinations: ranked(titles.map(title => missing_combinations(fonts, title))),
+    gains: gains.sorted_by(gain => -gain.titles),
+  }
 }
