@@ -42,7 +42,7 @@ pub type Scanner {
   missing_combinations: Tally<Text>,
   completed_by: List<Int>,  // A count of titles for each font.
 
-  // These two sets are scratch space for `add`.
+  // These two sets are scratch space for `check_clusters`.
   cluster_fonts: List<u64>,
   completing_fonts: List<u64>,
 }
@@ -59,6 +59,11 @@ pub fn Scanner.new(index: Index) -> Scanner {
 }
 
 pub fn Scanner.add(edit self, title: Str) {
+  if @index.coverage.best_for_all(@index.installed, title) is none { @check_clusters(title) }
+  @titles += 1
+}
+
+fn Scanner.check_clusters(edit self, title: Str) {
   // A font completes the title if it can draw the whole of every cluster that's undrawable now.
   var is_complete = true
   @completing_fonts.fill(u64.max_value())
@@ -75,8 +80,6 @@ pub fn Scanner.add(edit self, title: Str) {
     @incomplete_titles += 1
     font_sets.each_font(@completing_fonts, font => { @completed_by[font] += 1 })
   }
-
-  @titles += 1
 }
 
 fn Scanner.note_undrawable(edit self, cluster: Str) {

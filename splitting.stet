@@ -16,7 +16,23 @@ pub data Run {
 pub fn Index.split(self, title: Str) -> List<Run> {
   from title
 
+  if title.is_empty() { return [] }
+
+  // Most titles fit one font, and then it doesn't matter where their clusters are.
+  if @coverage.best_for_all(@installed, title) is some(font) {
+    return [Run { text: title, start: 0, font }]
+  }
+
+  @split_by_cluster(title)
+}
+
+fn Index.split_by_cluster(self, title: Str) -> List<Run> {
+  from title
+
   var ends = List<Size>(), options = List<u64>(), end = 0
+  most_clusters = title.char_count()
+  ends.reserve(most_clusters)
+  options.reserve(most_clusters * @coverage.width)
   each_cluster(title, cluster => {
     end += cluster.size
     ends.push(end)

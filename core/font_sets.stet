@@ -37,9 +37,16 @@ pub fn intersect(edit fonts: [u64], other: [u64]) {
   for at, word in other { fonts[at] &= word }
 }
 
+// Returns the most preferred font in `word`, which is at position `at` in its set.
+pub fn first_in_word(at: Size, word: u64) -> Size {
+  require word != 0
+
+  at * 64 + word.trailing_zeros()
+}
+
 pub fn most_preferred(fonts: [u64]) -> Size? {
   at = try fonts.find_where(word => word != 0)
-  at * 64 + fonts[at].trailing_zeros()
+  first_in_word(at, fonts[at])
 }
 
 // Calls `visit` with each font of the set, most preferred first.
@@ -49,7 +56,7 @@ pub fn each_font(fonts: [u64], visit: fn(Size)) {
     while rest != 0 {
       decreases rest
 
-      visit(at * 64 + rest.trailing_zeros())
+      visit(first_in_word(at, rest))
       rest &= rest - 1
     }
   }
