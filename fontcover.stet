@@ -30,7 +30,7 @@ pub type Index {
   pub readonly names: List<Text>,  // Each font's name, by its FontId.
   installed: List<u64>,            // The set of fonts that aren't optional.
   coverage: Coverage,
-}
+} where installed.size == coverage.width
 
 // Joiners, variation selectors, direction marks and the like. A renderer needs no glyph for these,
 // and many fonts list none, so the index credits them to every font.

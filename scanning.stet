@@ -67,7 +67,7 @@ fn Scanner.check_clusters(edit self, title: Str) {
   // A font completes the title if it can draw the whole of every cluster that's undrawable now.
   var is_complete = true
   @completing_fonts.fill(u64.max_value())
-  each_cluster(title, cluster => {
+  each_cluster(title, (cluster, _) => {
     @cluster_fonts.fill(u64.max_value())
     @index.coverage.narrow(edit @cluster_fonts, cluster)
     if font_sets.overlap(@cluster_fonts, @index.installed) { return }

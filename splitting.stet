@@ -15,6 +15,7 @@ pub data Run {
 // font, which doesn't count as a change.
 pub fn Index.split(self, title: Str) -> List<Run> {
   from title
+  claim joined(result) == title.bytes
 
   if title.is_empty() { return [] }
 
@@ -28,13 +29,15 @@ pub fn Index.split(self, title: Str) -> List<Run> {
 
 fn Index.split_by_cluster(self, title: Str) -> List<Run> {
   from title
+  claim joined(result) == title.bytes
 
-  var ends = List<Size>(), options = List<u64>(), end = 0
+  var ends = List<Size>(), options = List<u64>()
   most_clusters = title.char_count()
   ends.reserve(most_clusters)
   options.reserve(most_clusters * @coverage.width)
-  each_cluster(title, cluster => {
-    end += cluster.size
+  each_cluster(title, (cluster, end) => {
+    invariant (ends.last() else 0) <= title.size and options.size == ends.size * @coverage.width
+
     ends.push(end)
     options.extend(@installed)
     @coverage.narrow(edit options.last_items(@coverage.width), cluster)
@@ -47,13 +50,24 @@ fn Index.split_by_cluster(self, title: Str) -> List<Run> {
 // one.
 fn join_runs(title: Str, ends: [Size], fonts: [FontId?]) -> List<Run> {
   from title
+  proved require ends.size == fonts.size and (ends.last() else 0) == title.size
+  claim joined(result) == title.bytes
 
   var runs = List<Run>(), start = 0
   for piece, font in fonts {
+    invariant 0 <= start <= title.size and joined(runs) == title.bytes[..start]
+    invariant if piece == fonts.size { start == title.size }
+
     if piece + 1 < fonts.size and fonts[piece + 1] == font { continue }
     runs.push(Run { text: title[start..ends[piece]], start, font })
     start = ends[piece]
   }
 
   runs
+}
+
+// The runs' texts, end to end.
+pub spec fn joined(runs: [Run]) -> [u8] {
+  last = runs.last() else return []
+  joined(runs[..runs.size - 1]) + last.text.bytes
 }

@@ -7,19 +7,19 @@
 
 import unicode
 
-// Calls `visit` with each cluster of `text`, in order.
-pub fn each_cluster(text: Str, visit: fn(Str)) {
+// Calls `visit` with each cluster of `text` in order, and the byte offset of its end.
+pub fn each_cluster(text: Str, visit: fn(Str, Size)) {
   var start = 0, end = 0
   for grapheme in unicode.graphemes(text) {
     if end > 0 and not starts_with_mark(grapheme) {
-      visit(text[start..end])
+      visit(text[start..end], end)
       start = end
     }
 
     end += grapheme.size
   }
 
-  if end > 0 { visit(text[start..]) }
+  if not text.is_empty() { visit(text[start..], text.size) }
 }
 
 fn starts_with_mark(text: Str) -> Bool {

@@ -1,6 +1,10 @@
 fn cut(text: Str) -> List<Text> {
   var clusters = List<Text>()
-  each_cluster(text, cluster => clusters.push(cluster))
+  each_cluster(text, (cluster, end) => {
+    clusters.push(cluster)
+    expect clusters.join("") == text[..end]
+  })
+
   clusters
 }
 

@@ -15,6 +15,13 @@ type Choice { font: Size, changes: Int }
 // is empty gets none, and has no effect on the others.
 pub fn choose_fonts(options: [u64], width: Width) -> List<Size?> {
   require options.size % width == 0
+  claim result.size == options.size / width
+
+  // A piece never gets a font that can't draw it, and never goes without if it has one.
+  tested claim every piece, choice in result {
+    fonts = options.chunk(piece, width)
+    if choice is some(font) { font_sets.has(fonts, font) } else { font_sets.is_empty(fonts) }
+  }
 
   starts = best_starts(options, width)
   var chosen = List<Size?>.filled(starts.size, none), current: Choice? = none
