@@ -1,0 +1,61 @@
+// Runs the package on inputs far larger than real ones, where work that grew faster than its input
+// would never finish.
+import fontcover { Font, Gain, Index, Range, Scanner }
+
+const million = 1_000_000
+
+fn check(is_right: Bool, label: Str) {
+  if not is_right { panic("wrong answer for {label}") }
+  Console.print("ok: {label}")
+}
+
+fn check_long_titles(index: Index) {
+  check(index.split("a東".repeat(million)).size == 2 * million, "a change at every letter")
+
+  piled = index.split("東a" + "\u{301}".repeat(million))
+  check(piled.map(run => run.text.size) == [3, 1 + 2 * million], "a million marks on one letter")
+
+  flags = index.split("🇯🇵".repeat(million) + "a")
+  check(flags.map(run => run.font) == [none, some(0)], "a million undrawable flags")
+}
+
+fn check_every_character(index: Index) {
+  var scanner = Scanner(index)
+  for code in 0..=0x10_ffff {
+    if Char.of(u32(code)) is some(char) { scanner.add("{char}") }
+  }
+
+  // Unicode has 1,112,064 characters. Of those, 4,174 are invisible and the fonts have three.
+  missing = 1_112_064 - 4174 - 3
+  report = scanner.report()
+  check(report.missing_chars.size == missing, "a title for every character")
+  check(report.best_gain() == Gain { font: 2, titles: missing }, "a font with every character")
+}
+
+fn check_many_fonts() {
+  index = Index(List.filled_by(10_000, id => Font {
+    name: "{id}",
+    ranges: [Range(0x4e00 + id, 0x4e01 + id)],
+  }))
+
+  // Each font has two neighboring characters, so the best split uses every other font.
+  var title = ""
+  for id in 0..10_000 {
+    title.push_char(Char.of(u32(0x4e00 + id)) else panic("it's in Han"))
+  }
+
+  expected = List.filled_by(5000, run => some(Size(2 * run)))
+  check(index.split(title).map(run => run.font) == expected, "ten thousand fonts")
+}
+
+fn main() {
+  index = Index([
+    Font { name: "Latin", ranges: Range.parse_all("61 301") },
+    Font { name: "Han", ranges: Range.parse_all("6771") },
+    Font { name: "Everything", ranges: Range.parse_all("0-10ffff"), is_optional: true },
+  ])
+
+  check_long_titles(index)
+  check_every_character(index)
+  check_many_fonts()
+}
