@@ -14,3 +14,12 @@
 5. The runs joined together are exactly the original text.
 6. The index names exactly the fonts that can draw a character.
 7. If a scan says that a font would complete some number of titles, adding that font completes exactly that many.
+
+## Other rules
+- A "letter" is a Unicode grapheme with any marks that follow it. So a flag, a joined emoji and a Hangul syllable each stay in one font too.
+- A font can draw a letter if its ranges have all of the letter's characters. Ranges don't say whether it has a ligature for them, or draws them in color.
+- Invisible characters (Unicode's default ignorables, such as joiners, direction marks and variation selectors) count as being in every font. So the emoji selector U+FE0F doesn't force an emoji font.
+- Spaces and control characters, including tabs and line breaks, need a font like any other character.
+- Neighboring undrawable letters make one run. An empty title has no runs, and a scan counts it as complete.
+- A scan weighs each optional font alone, so a title that needs two of them counts for neither. The more preferred font wins a tie, and none is recommended if none completes a title.
+- A scan counts a missing character once for each title, and lists those in the most titles first, and then by code point.

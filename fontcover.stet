@@ -1,4 +1,9 @@
-// An index of which fonts can draw which characters.
+// An index of which fonts can draw which characters. It splits a title into runs with the fewest
+// font changes, and scans a catalog for what's missing.
+//
+//     index = Index([Font { name: "Brand", ranges: Range.parse_all("20-7e a0-ff") }])
+//     runs = index.split("Déjà Vu")
+//     report = index.scan(titles)
 
 pub module
 
