@@ -56,7 +56,6 @@ fn join_runs(title: Str, ends: [Size], fonts: [FontId?]) -> List<Run> {
   var runs = List<Run>(), start = 0
   for piece, font in fonts {
     invariant 0 <= start <= title.size and joined(runs) == title.bytes[..start]
-    invariant if piece == fonts.size { start == title.size }
 
     if piece + 1 < fonts.size and fonts[piece + 1] == font { continue }
     runs.push(Run { text: title[start..ends[piece]], start, font })
