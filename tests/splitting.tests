@@ -69,9 +69,13 @@ test "random titles in random fonts are split as the model splits them" (seed: u
   for _ in 0..40 { expect_same_as_model(fonts, index, random_title(edit rng)) }
 }
 
+// The model's time grows with the square of both of these sizes.
+type FewFonts = List<Font> where it.size <= 16
+type ShortText = Text where it.size <= 200
+
 test "any text in any fonts is split as the model splits it" (
-  fonts: List<Font>,
-  text: Text,
+  fonts: FewFonts,
+  text: ShortText,
   symbols: List<Symbol>,
 ) {
   expect_same_as_model(fonts, Index(fonts), text + title_of(symbols))
