@@ -1,5 +1,5 @@
 import fontcover { Index }
-import ./samples { app_index }
+import ./samples { app_index, font }
 
 test "a character's fonts are listed in order of preference" {
   index = app_index()
@@ -14,3 +14,10 @@ test "every font can draw an invisible character" {
 }
 
 test "an index may have no fonts" (char: Char) { expect Index([]).fonts_for(char).is_empty() }
+
+test "fonts with the same ranges share their stretches and sets" {
+  latin = font("Latin", "20-7e a0-17f")
+  footprint = Index(List.filled(64, latin)).footprint()
+  expect footprint == Index([latin]).footprint()
+  expect footprint.font_sets == 2 and footprint.bytes < 10_000
+}
