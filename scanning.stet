@@ -66,9 +66,9 @@ pub fn Scanner.add(edit self, title: Str) {
 fn Scanner.check_clusters(edit self, title: Str) {
   // A font completes the title if it can draw the whole of every cluster that's undrawable now.
   var is_complete = true
-  @completing_fonts.fill(u64.max_value())
+  font_sets.add_all(edit @completing_fonts)
   each_cluster(title, (cluster, _) => {
-    @cluster_fonts.fill(u64.max_value())
+    font_sets.add_all(edit @cluster_fonts)
     @index.coverage.narrow(edit @cluster_fonts, cluster)
     if font_sets.overlap(@cluster_fonts, @index.installed) { return }
     is_complete = false
@@ -78,7 +78,7 @@ fn Scanner.check_clusters(edit self, title: Str) {
 
   if not is_complete {
     @incomplete_titles += 1
-    font_sets.each_font(@completing_fonts, font => { @completed_by[font] += 1 })
+    for font in font_sets.list(@completing_fonts) { @completed_by[font] += 1 }
   }
 }
 

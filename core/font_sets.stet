@@ -6,25 +6,83 @@
 
 pub type Width = Int where 1 <= it <= 1 << 50
 
-pub fn width_for(font_count: Size) -> Width { max(font_count.ceil_div(64), 1) }
+// What a set means. Each function's claims are in these terms, so other proofs needn't see bits.
+pub spec fn holds(fonts: [u64], font: Int) -> Bool {
+  opaque
 
-pub fn empty(width: Width) -> List<u64> { List.filled(width, u64(0)) }
+  claim if result { 0 <= font < 64 * fonts.size }
+
+  0 <= font < 64 * fonts.size and has_bit(fonts[font / 64], font % 64)
+}
+
+pub fn width_for(font_count: Size) -> Width {
+  claim font_count <= 64 * result
+
+  max(font_count.ceil_div(64), 1)
+}
+
+pub fn empty(width: Width) -> List<u64> {
+  claim result.size == width
+  claim every font: Size { not holds(result, font) }
+
+  List.filled(width, u64(0))
+}
+
+// Puts in every font that the set has room for.
+pub fn add_all(edit fonts: [u64]) {
+  claim every font: Size { holds(fonts, font) == (font < 64 * fonts.size) }
+
+  fonts.fill(u64.max_value())
+}
 
 fn bit_of(font: Size) -> u64 { u64(1) << (font % 64) }
 
-pub fn has(fonts: [u64], font: Size) -> Bool { (fonts[font / 64] & bit_of(font)) != 0 }
+pub fn has(fonts: [u64], font: Size) -> Bool {
+  require font < 64 * fonts.size
+  claim result == holds(fonts, font)
 
-pub fn add(edit fonts: [u64], font: Size) { fonts[font / 64] |= bit_of(font) }
+  (fonts[font / 64] & bit_of(font)) != 0
+}
 
-pub fn remove(edit fonts: [u64], font: Size) { fonts[font / 64] &= ~bit_of(font) }
+pub fn add(edit fonts: [u64], font: Size) {
+  require font < 64 * fonts.size
+  claim every other: Size {
+    holds(fonts, other) == (other == font or holds(old fonts, other))
+  }
 
-pub fn is_empty(fonts: [u64]) -> Bool { fonts.all(word => word == 0) }
+  fonts[font / 64] |= bit_of(font)
+}
+
+pub fn remove(edit fonts: [u64], font: Size) {
+  require font < 64 * fonts.size
+  claim every other: Size {
+    holds(fonts, other) == (other != font and holds(old fonts, other))
+  }
+
+  fonts[font / 64] &= ~bit_of(font)
+}
+
+pub fn is_empty(fonts: [u64]) -> Bool {
+  claim result == every font: Size { not holds(fonts, font) }
+
+  proof if fonts.find_where(word => word != 0) is some(at) { lowest_font(fonts, at, fonts[at]) }
+  fonts.all(word => word == 0)
+}
 
 pub fn overlap(fonts: [u64], other: [u64]) -> Bool {
   require fonts.size == other.size
+  claim result == any font: Size { holds(fonts, font) and holds(other, font) }
 
   for at, word in other {
-    if (fonts[at] & word) != 0 { return true }
+    invariant every font: Size {
+      if font < 64 * at { not (holds(fonts, font) and holds(other, font)) }
+    }
+
+    if (fonts[at] & word) != 0 {
+      proof lowest_font(fonts, at, fonts[at] & word)
+      proof lowest_font(other, at, fonts[at] & word)
+      return true
+    }
   }
 
   false
@@ -33,37 +91,80 @@ pub fn overlap(fonts: [u64], other: [u64]) -> Bool {
 // Keeps only the fonts that are also in `other`.
 pub fn intersect(edit fonts: [u64], other: [u64]) {
   require fonts.size == other.size
+  claim every font: Size {
+    holds(fonts, font) == (holds(old fonts, font) and holds(other, font))
+  }
 
   for at, word in other { fonts[at] &= word }
 }
 
 // Returns the most preferred font in `word`, which is at position `at` in its set.
 pub fn first_in_word(at: Size, word: u64) -> Size {
-  require word != 0
+  require word != 0 and at < 1 << 50
+  claim result / 64 == at and has_bit(word, result % 64)
+  claim every bit in 0..result % 64 { not has_bit(word, bit) }
 
   at * 64 + word.trailing_zeros()
 }
 
 pub fn most_preferred(fonts: [u64]) -> Size? {
+  claim if result is some(best) { holds(fonts, best) }
+  claim every font: Size {
+    if holds(fonts, font) { result is some(best) and best <= font }
+  }
+
   at = try fonts.find_where(word => word != 0)
   first_in_word(at, fonts[at])
 }
 
-// Calls `visit` with each font of the set, most preferred first.
-pub fn each_font(fonts: [u64], visit: fn(Size)) {
+// Returns the set's fonts, most preferred first.
+pub fn list(fonts: [u64]) -> List<Size> {
+  claim every font: Size { result.has(font) == holds(fonts, font) }
+  claim is_rising(result)
+
+  var members = List<Size>()
   for at, word in fonts {
+    invariant is_rising(members)
+    invariant every font: Size { members.has(font) == (holds(fonts, font) and font < 64 * at) }
+
     var rest = word
+    spec var passed = 0
     while rest != 0 {
+      invariant 0 <= passed <= 64 and is_rising(members)
+      invariant every bit in 0..64 { has_bit(rest, bit) == (has_bit(word, bit) and bit >= passed) }
+      invariant every font: Size {
+        members.has(font) == (holds(fonts, font) and font < 64 * at + passed)
+      }
+
       decreases rest
 
-      visit(first_in_word(at, rest))
+      next = first_in_word(at, rest)
+      prove every member in members { member < next }
+      members.push(next)
+      spec passed = next % 64 + 1
+      proof lowest_bit_is_cleared(rest)
       rest &= rest - 1
     }
   }
+
+  members
 }
 
-pub fn list(fonts: [u64]) -> List<Size> {
-  var members = List<Size>()
-  each_font(fonts, font => members.push(font))
-  members
+// Each number is greater than all of those before it.
+pub spec fn is_rising(numbers: [Int]) -> Bool {
+  every later in 0..numbers.size {
+    every earlier in 0..later { numbers[earlier] < numbers[later] }
+  }
+}
+
+proof fn lowest_bit_is_cleared(word: u64) {
+  require word != 0
+  claim every bit in 0..64 {
+    has_bit(word & u64(word - 1), bit) == (has_bit(word, bit) and bit != word.trailing_zeros())
+  }
+}
+
+proof fn lowest_font(fonts: [u64], at: Int, part: u64) {
+  require 0 <= at < fonts.size and part != 0 and part & fonts[at] == part
+  claim holds(fonts, 64 * at + part.trailing_zeros())
 }
