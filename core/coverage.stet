@@ -6,17 +6,14 @@
 //     | unused: 2 bits | its offset in its page: 9 bits | the id of its set: 21 bits |
 //
 // The rest of its code point is its page, which is kept in a directory that also narrows a search.
-// Ids can't run out, as there are no more sets than code points.
 
 import ./font_sets { Width }
 import ./ranges { CodePoint, Range, last_code_point }
+import ./stretches { Merged, SetId, Stretch, id_bits, merge }
 
-const id_bits = 21
 const ascii_size = 128
 const page_size = 512
 const page_count = (last_code_point + 1) / page_size
-
-type SetId = u32 where it < 1 << id_bits
 
 type Boundary { bits: u32 }
 
@@ -38,57 +35,19 @@ pub type Coverage {
   ascii_ids: [SetId; ascii_size],  // Most characters of most titles need no search.
 }
 
-// From `code` on, `font` has one more range that covers it, or one fewer.
-type Edge { code: CodePoint, font: Size, step: Int }
-
-type Stretch { first: CodePoint, set_id: SetId }
-
 // Takes each font's ranges, which may be in any order and may overlap.
 pub fn Coverage.new(fonts: [List<Range>]) -> Coverage {
   width = font_sets.width_for(fonts.size)
-  edges = sorted_edges(fonts)
-  var depths = List.filled(fonts.size, 0), active = font_sets.empty(width)
-  var ids = Map<List<u64>, SetId>(), stretches = List<Stretch>()
-  var code: CodePoint = 0, rest = edges[..]
-  loop {
-    while rest is [edge, ..] and edge.code == code {
-      depths[edge.font] += edge.step
-      if depths[edge.font] > 0 {
-        font_sets.add(edit active, edge.font)
-      } else {
-        font_sets.remove(edit active, edge.font)
-      }
-
-      rest = rest[1..]
-    }
-
-    set_id = ids.get_or_insert(active, u32(ids.size))
-    if stretches.last()?.set_id != set_id { stretches.push(Stretch { first: code, set_id }) }
-    code = rest.first()?.code else break
-  }
-
+  Merged { stretches, sets } = merge(fonts, width)
   Coverage {
     width,
-    sets: ids.keys().flatten(),
+    sets: sets.flatten(),
     boundaries: stretches.map(stretch => Boundary(stretch.first, stretch.set_id)),
     page_starts: List.filled_by(page_count + 1, page => {
       u32(stretches.partition_point(stretch => stretch.first < page * page_size))
     }),
     ascii_ids: ascii_ids(stretches),
   }
-}
-
-fn sorted_edges(fonts: [List<Range>]) -> List<Edge> {
-  var edges = List<Edge>()
-  for font, covered in fonts {
-    for range in covered {
-      edges.push(Edge { code: range.first, font, step: 1 })
-      if range.last < last_code_point { edges.push(Edge { code: range.last + 1, font, step: -1 }) }
-    }
-  }
-
-  edges.sort_by_int(edge => edge.code)
-  edges
 }
 
 fn ascii_ids(stretches: [Stretch]) -> [SetId; ascii_size] {

@@ -7,6 +7,10 @@ pub type CodePoint = Int where 0 <= it <= last_code_point
 // The code points from `first` to `last`, including both.
 pub data Range { first: CodePoint, last: CodePoint } where first <= last
 
+pub spec fn has_code(ranges: [Range], code: Int) -> Bool {
+  any range in ranges { range.first <= code <= range.last }
+}
+
 // `written` is the range that was refused, as it was given.
 pub data InvalidRange { written: Text }
 

@@ -1,0 +1,268 @@
+// Merges every font's ranges into stretches of code points that have the same fonts.
+
+import ./font_sets { Width, holds }
+import ./ranges { CodePoint, Range, has_code, last_code_point }
+
+// Ids can't run out, as there are no more sets than code points.
+pub const id_bits = 21
+
+pub type SetId = u32 where it < 1 << id_bits
+
+// A stretch goes on until the next one begins.
+pub data Stretch { first: CodePoint, set_id: SetId }
+
+// Each distinct set of fonts is in `sets` once, at the position of its id.
+pub data Merged { stretches: List<Stretch>, sets: List<List<u64>> }
+
+// From `code` on, `font` has one more range that covers it, or one fewer.
+type Edge { code: CodePoint, font: Size, step: Step }
+
+type Step = Int where -1 <= it <= 1
+
+// `set` has exactly the fonts whose ranges have `code`.
+pub spec fn is_set_for(set: [u64], fonts: [List<Range>], code: Int) -> Bool {
+  opaque
+
+  every font: Size {
+    holds(set, font) == (font < fonts.size and has_code(fonts[font], code))
+  }
+}
+
+pub spec fn is_in_stretch(stretches: [Stretch], at: Int, code: Int) -> Bool {
+  0 <= at < stretches.size
+    and stretches[at].first <= code
+    and (at == stretches.size - 1 or code < stretches[at + 1].first)
+}
+
+pub spec fn are_in_order(stretches: [Stretch]) -> Bool {
+  every later in 0..stretches.size {
+    every earlier in 0..later { stretches[earlier].first < stretches[later].first }
+  }
+}
+
+// Each code point below `end` is in a stretch that names the right set.
+pub spec fn name_right_sets(
+  stretches: [Stretch],
+  sets: [List<u64>],
+  fonts: [List<Range>],
+  end: Int,
+) -> Bool {
+  every at, stretch in stretches {
+    stretch.set_id < sets.size and every code in 0..end {
+      if is_in_stretch(stretches, at, code) { is_set_for(sets[stretch.set_id], fonts, code) }
+    }
+  }
+}
+
+// Takes each font's ranges, which may be in any order and may overlap.
+pub fn merge(fonts: [List<Range>], width: Width) -> Merged {
+  require fonts.size <= 64 * width
+  claim never panics
+  claim terminates
+  claim 0 < result.stretches.size <= last_code_point + 1 and result.stretches[0].first == 0
+  claim are_in_order(result.stretches)
+  claim name_right_sets(result.stretches, result.sets, fonts, last_code_point + 1)
+  claim every set in result.sets { set.size == width }
+
+  edges = sorted_edges(fonts)
+  var sweep = Sweep {
+    depths: List.filled(fonts.size, 0),
+    active: font_sets.empty(width),
+    passed: 0,
+  }
+
+  var ids = Map<List<u64>, SetId>(), stretches = List<Stretch>()
+  var code: CodePoint = 0
+  spec var sets: [List<u64>] = []
+  loop {
+    invariant sweep.is_valid(edges, fonts.size) and sweep.active.size == width
+    invariant every at in 0..edges.size { (at < sweep.passed) == (edges[at].code < code) }
+    invariant ids.size <= code and stretches.size <= code and numbers(ids, sets)
+    invariant every set in sets { set.size == width }
+    invariant if stretches.is_empty() { code == 0 } else { stretches[0].first == 0 }
+    invariant are_in_order(stretches) and every stretch in stretches { stretch.first < code }
+    invariant name_right_sets(stretches, sets, fonts, code)
+    decreases last_code_point - code
+
+    sweep.pass(edges, code)
+    spec end = edges.get(sweep.passed)?.code else last_code_point + 1
+    prove every inside in code..end { is_set_for(sweep.active, fonts, inside) } by {
+      active_is_right(sweep, edges, fonts, inside)
+    }
+
+    spec earlier_sets = sets
+    spec earlier = stretches
+    spec sets = if ids.has(sweep.active) { sets } else { sets + [sweep.active] }
+    set_id = ids.get_or_insert(sweep.active, u32(ids.size))
+    prove numbers(ids, sets)
+    prove set_id < sets.size and sets[set_id] == sweep.active
+    prove name_right_sets(stretches, sets, fonts, code)
+    if stretches.last()?.set_id != set_id { stretches.push(Stretch { first: code, set_id }) }
+    prove name_right_sets(stretches, sets, fonts, end)
+    code = edges.get(sweep.passed)?.code else break
+  }
+
+  prove ids.keys() == sets
+  Merged { stretches, sets: ids.keys() }
+}
+
+// `ids` gives each of `sets` its position there.
+spec fn numbers(ids: Map<List<u64>, SetId>, sets: [List<u64>]) -> Bool {
+  ids.size == sets.size
+    and every id, entry in ids.entry_list() { entry.key == sets[id] and entry.value == id }
+}
+
+// Goes through the edges in order, and keeps the set of fonts that have a range open.
+type Sweep {
+  depths: List<Int>,  // How many ranges each font has open.
+  active: List<u64>,
+  passed: Size,  // A number of edges.
+}
+
+spec fn Sweep.is_valid(self, edges: [Edge], font_count: Int) -> Bool {
+  @passed <= edges.size
+    and @depths.size == font_count <= 64 * @active.size
+    and (every edge in edges { edge.font < font_count })
+    and (every font, depth in @depths { depth == total_step(edges[..@passed], font) })
+    and (every font: Size {
+      holds(@active, font) == (font < font_count and @depths[font] > 0)
+    })
+}
+
+// Passes the edges that are at `code`.
+fn Sweep.pass(edit self, edges: [Edge], code: CodePoint) {
+  proved require @is_valid(edges, @depths.size) and is_sorted(edges)
+  proved require every at in 0..edges.size { (at < @passed) == (edges[at].code < code) }
+  claim never panics
+  claim terminates
+  claim @is_valid(edges, old @depths.size) and @active.size == old @active.size
+  claim every at in 0..edges.size { (at < @passed) == (edges[at].code <= code) }
+
+  while edges.get(@passed) is some(edge) and edge.code == code {
+    invariant @is_valid(edges, old @depths.size) and @active.size == old @active.size
+    invariant @passed >= old @passed and every at in 0..@passed { edges[at].code <= code }
+    decreases edges.size - @passed
+
+    prove every font in 0..@depths.size {
+      total_step(edges[..@passed + 1], font)
+        == total_step(edges[..@passed], font) + if edge.font == font { edge.step } else { 0 }
+    }
+
+    @depths[edge.font] += edge.step
+    if @depths[edge.font] > 0 {
+      font_sets.add(edit @active, edge.font)
+    } else {
+      font_sets.remove(edit @active, edge.font)
+    }
+
+    @passed += 1
+  }
+}
+
+spec fn total_step(edges: [Edge], font: Int) -> Int {
+  claim -edges.size <= result <= edges.size
+
+  edges.sum(edge => if edge.font == font { edge.step } else { 0 })
+}
+
+// How many ranges `font` has open at `code`, going by edges that may be in any order.
+spec fn depth_at(edges: [Edge], font: Int, code: Int) -> Int {
+  edges.sum(edge => if edge.font == font and edge.code <= code { edge.step } else { 0 })
+}
+
+spec fn count_with(ranges: [Range], code: Int) -> Int {
+  ranges.count(range => range.first <= code <= range.last)
+}
+
+spec fn is_sorted(edges: [Edge]) -> Bool { edges.sorted((a, b) => a.code < b.code) }
+
+spec fn are_edges_of(edges: [Edge], fonts: [List<Range>]) -> Bool {
+  every font in 0..fonts.size {
+    every code in 0..=last_code_point {
+      depth_at(edges, font, code) == count_with(fonts[font], code)
+    }
+  }
+}
+
+fn sorted_edges(fonts: [List<Range>]) -> List<Edge> {
+  claim never panics
+  claim terminates
+  claim is_sorted(result) and are_edges_of(result, fonts)
+  claim every edge in result { edge.font < fonts.size }
+
+  var edges = List<Edge>()
+  for font, covered in fonts {
+    invariant every edge in edges { edge.font < font }
+    invariant every other in 0..fonts.size {
+      every code in 0..=last_code_point {
+        depth_at(edges, other, code)
+          == if other < font { count_with(fonts[other], code) } else { 0 }
+      }
+    }
+
+    push_edges(edit edges, font, covered)
+  }
+
+  spec unsorted = edges
+  edges.sort_by_int(edge => edge.code)
+  prove every font in 0..fonts.size {
+    every code in 0..=last_code_point {
+      depth_at(edges, font, code) == depth_at(unsorted, font, code)
+    }
+  }
+
+  edges
+}
+
+fn push_edges(edit edges: List<Edge>, font: Size, covered: [Range]) {
+  claim every at, edge in edges {
+    if at < old edges.size { edge == (old edges)[at] } else { edge.font == font }
+  }
+
+  claim every other: Size {
+    every code in 0..=last_code_point {
+      depth_at(edges, other, code)
+        == depth_at(old edges, other, code)
+          + if other == font { count_with(covered, code) } else { 0 }
+    }
+  }
+
+  for done, range in covered {
+    invariant edges.size >= old edges.size
+    invariant every at, edge in edges {
+      if at < old edges.size { edge == (old edges)[at] } else { edge.font == font }
+    }
+
+    invariant every other: Size {
+      every code in 0..=last_code_point {
+        depth_at(edges, other, code)
+          == depth_at(old edges, other, code)
+            + if other == font { count_with(covered[..done], code) } else { 0 }
+      }
+    }
+
+    edges.push(Edge { code: range.first, font, step: 1 })
+    if range.last < last_code_point { edges.push(Edge { code: range.last + 1, font, step: -1 }) }
+  }
+}
+
+proof fn active_is_right(sweep: Sweep, edges: [Edge], fonts: [List<Range>], code: Int) {
+  require sweep.is_valid(edges, fonts.size) and are_edges_of(edges, fonts)
+  require 0 <= code <= last_code_point
+  require every at in 0..edges.size { (at < sweep.passed) == (edges[at].code <= code) }
+  claim is_set_for(sweep.active, fonts, code)
+
+  prove every font in 0..fonts.size { (sweep.depths[font] > 0) == has_code(fonts[font], code) } by {
+    passed_edges_give_depth(edges, sweep.passed, font, code)
+    count_range(fonts[font], range => range.first <= code <= range.last)
+  }
+}
+
+proof fn passed_edges_give_depth(edges: [Edge], passed: Int, font: Int, code: Int) {
+  require 0 <= passed <= edges.size
+  require every at in 0..edges.size { (at < passed) == (edges[at].code <= code) }
+  claim depth_at(edges, font, code) == total_step(edges[..passed], font)
+
+  prove depth_at(edges[passed..], font, code) == 0
+  prove depth_at(edges[..passed], font, code) == total_step(edges[..passed], font)
+}
