@@ -46,6 +46,7 @@ pub type Scanner {
   cluster_fonts: List<u64>,
   completing_fonts: List<u64>,
 }
+  claim @cluster_fonts.size == @completing_fonts.size == @index.coverage.width
 
 pub fn Scanner.new(index: Index) -> Scanner {
   Scanner {

@@ -7,9 +7,11 @@
 //
 // The rest of its code point is its page, which is kept in a directory that also narrows a search.
 
-import ./font_sets { Width }
-import ./ranges { CodePoint, Range, last_code_point }
-import ./stretches { Merged, SetId, Stretch, id_bits, merge }
+import ./font_sets { Width, holds }
+import ./ranges { CodePoint, Range, has_code, last_code_point }
+import ./stretches {
+  Merged, SetId, Stretch, are_in_order, id_bits, is_in_stretch, is_set_for, merge,
+}
 
 const ascii_size = 128
 const page_size = 512
@@ -33,26 +35,89 @@ pub type Coverage {
   boundaries: List<Boundary>,      // These are in order, and the first is at code point 0.
   page_starts: List<u32>,          // How many boundaries come before each page, and then the total.
   ascii_ids: [SetId; ascii_size],  // Most characters of most titles need no search.
+
+  // The ranges that this was made from, and its stretches and sets before they were packed.
+  pub readonly fonts: ProofOnly<List<List<Range>>>,
+  merged: ProofOnly<Merged>,
+}
+  // The stretches say just what the ranges do, and all four tables agree with the stretches.
+  claim @fonts.size <= 64 * @width and @merged.describes(@fonts, @width)
+  claim packs_sets(@sets, @merged.sets, @width)
+  claim packs_stretches(@boundaries, @merged.stretches)
+  claim is_page_directory(@page_starts, @merged.stretches)
+  claim every code in 0..ascii_size { is_id_at(@ascii_ids[code], @merged.stretches, code) }
+
+spec fn packs_sets(words: [u64], sets: [List<u64>], width: Int) -> Bool {
+  words.size == sets.size * width
+    and every id, set in sets { font_sets.nth(words, width, id) == set }
+}
+
+spec fn packs_stretches(boundaries: [Boundary], stretches: [Stretch]) -> Bool {
+  boundaries.size == stretches.size and every at, boundary in boundaries {
+    boundary.offset() == stretches[at].first % page_size
+      and boundary.set_id() == stretches[at].set_id
+  }
+}
+
+spec fn is_page_directory(page_starts: [u32], stretches: [Stretch]) -> Bool {
+  page_starts.size == page_count + 1
+    and every page, start in page_starts { is_count_below(start, stretches, page * page_size) }
+}
+
+// Just the first `count` stretches begin below `code`.
+spec fn is_count_below(count: Int, stretches: [Stretch], code: Int) -> Bool {
+  0 <= count <= stretches.size
+    and every at, stretch in stretches { (at < count) == (stretch.first < code) }
+}
+
+spec fn is_id_at(id: SetId, stretches: [Stretch], code: Int) -> Bool {
+  any at, stretch in stretches { is_in_stretch(stretches, at, code) and stretch.set_id == id }
 }
 
 // Takes each font's ranges, which may be in any order and may overlap.
 pub fn Coverage.new(fonts: [List<Range>]) -> Coverage {
+  claim never panics
+  claim terminates
+  claim result.fonts == fonts
+
   width = font_sets.width_for(fonts.size)
-  Merged { stretches, sets } = merge(fonts, width)
+  merged = merge(fonts, width)
+  proof font_sets.joined_sets(merged.sets, width)
   Coverage {
     width,
-    sets: sets.flatten(),
-    boundaries: stretches.map(stretch => Boundary(stretch.first, stretch.set_id)),
-    page_starts: List.filled_by(page_count + 1, page => {
-      u32(stretches.partition_point(stretch => stretch.first < page * page_size))
-    }),
-    ascii_ids: ascii_ids(stretches),
+    sets: merged.sets.flatten(),
+    boundaries: merged.stretches.map(stretch => Boundary(stretch.first, stretch.set_id)),
+    page_starts: List.filled_by(
+      page_count + 1,
+      page => count_below(merged.stretches, page * page_size),
+    ),
+    ascii_ids: ascii_ids(merged.stretches),
+    fonts: proof_only(fonts),
+    merged: proof_only(merged),
   }
 }
 
+fn count_below(stretches: [Stretch], code: Int) -> u32 {
+  require stretches.size <= last_code_point + 1
+  claim if are_in_order(stretches) { is_count_below(result, stretches, code) }
+
+  u32(stretches.partition_point(stretch => stretch.first < code))
+}
+
 fn ascii_ids(stretches: [Stretch]) -> [SetId; ascii_size] {
+  proved require stretches.first()?.first == 0 and are_in_order(stretches)
+  claim every code in 0..ascii_size { is_id_at(result[code], stretches, code) }
+
   var ids: [SetId; ascii_size] = [0; ascii_size]
-  for stretch in stretches {
+  for done, stretch in stretches {
+    invariant done == 0 or every code in 0..ascii_size {
+      any at in 0..done {
+        stretches[at].first <= code
+          and (at == done - 1 or code < stretches[at + 1].first)
+          and ids[code] == stretches[at].set_id
+      }
+    }
+
     if stretch.first >= ascii_size { break }
     ids[stretch.first..].fill(stretch.set_id)
   }
@@ -62,44 +127,144 @@ fn ascii_ids(stretches: [Stretch]) -> [SetId; ascii_size] {
 
 // Returns the id of the set of fonts that have `char`.
 inline fn Coverage.set_id(self, char: Char) -> SetId {
+  claim result < @merged.sets.size and is_set_for(@merged.sets[result], @fonts, Int(char))
+
   if Int(char) < ascii_size { @ascii_ids[Int(char)] } else { @search(char) }
 }
 
 fn Coverage.search(self, char: Char) -> SetId {
+  claim never panics
+  claim is_id_at(result, @merged.stretches, Int(char))
+
   page = Int(char) / page_size
   offset = Int(char) % page_size
   start = Int(@page_starts[page])
+  prove start <= @page_starts[page + 1] <= @boundaries.size by {
+    if start > 0 { prove @merged.stretches[start - 1].first < page * page_size }
+  }
+
   in_page = @boundaries[start..@page_starts[page + 1]]
+  prove every at, boundary in in_page {
+    @merged.stretches[start + at].first == page * page_size + boundary.offset()
+  }
 
   // If none of this page's boundaries has been passed, the stretch began in an earlier page.
   passed = in_page.partition_point(boundary => boundary.offset() <= offset)
+  prove is_in_stretch(@merged.stretches, start + passed - 1, Int(char))
   @boundaries[start + passed - 1].set_id()
 }
 
-fn Coverage.set(self, id: SetId) -> [u64] { @sets[Int(id) * @width..][..@width] }
+fn Coverage.set(self, id: SetId) -> [u64] {
+  proved require id < @merged.sets.size
+  claim never panics
+  claim result == @merged.sets[id]
 
-pub fn Coverage.fonts_for(self, char: Char) -> [u64] { @set(@set_id(char)) }
+  @sets[Int(id) * @width..][..@width]
+}
+
+pub fn Coverage.fonts_for(self, char: Char) -> [u64] {
+  claim never panics
+  claim result.size == @width and is_set_for(result, @fonts, Int(char))
+
+  @set(@set_id(char))
+}
+
+// The font is one of this coverage's, and has every character of `text`.
+pub spec fn Coverage.has_all(self, font: Int, text: [u8]) -> Bool {
+  every code in utf8_chars(text) { 0 <= font < @fonts.size and has_code(@fonts[font], code) }
+}
 
 // Removes from `fonts` any that lacks a character of `text`.
 pub fn Coverage.narrow(self, edit fonts: [u64], text: Str) {
-  for char in text.chars { font_sets.intersect(edit fonts, @fonts_for(char)) }
+  proved require fonts.size == @width
+  claim never panics
+  claim every font: Size {
+    holds(fonts, font) == (holds(old fonts, font) and @has_all(font, text))
+  }
+
+  for char in text.chars {
+    invariant every font: Size {
+      (holds(fonts, font) and @has_all(font, _rest))
+        == (holds(old fonts, font) and @has_all(font, text))
+    }
+
+    font_sets.intersect(edit fonts, @fonts_for(char))
+  }
 }
 
 // Returns the most preferred of `fonts` that has every character of `text`.
 pub fn Coverage.best_for_all(self, fonts: [u64], text: Str) -> Size? {
+  proved require fonts.size == @width
+  claim never panics
+  claim if result is some(best) { holds(fonts, best) and @has_all(best, text) }
+  claim every font: Size {
+    if holds(fonts, font) and @has_all(font, text) { result is some(best) and best <= font }
+  }
+
   // Going one word at a time keeps the intersection in a register, and the first usually settles
   // it.
   for at, word in fonts {
-    var left = word
-    for char in text.chars {
-      if left == 0 { break }
-      left &= @sets[Int(@set_id(char)) * @width + at]
+    invariant every font: Size {
+      if font < 64 * at { not (holds(fonts, font) and @has_all(font, text)) }
+    }
+
+    left = @narrow_word(at, word, text)
+    prove every font: Size {
+      if font / 64 == at {
+        has_bit(left, font % 64) == (holds(fonts, font) and @has_all(font, text))
+      }
     }
 
     if left != 0 { return font_sets.first_in_word(at, left) }
   }
 
   none
+}
+
+// Narrows just the word that's at position `at` in a set.
+inline fn Coverage.narrow_word(self, at: Size, word: u64, text: Str) -> u64 {
+  proved require at < @width
+  claim never panics
+  claim every font: Size {
+    if font / 64 == at {
+      has_bit(result, font % 64) == (has_bit(word, font % 64) and @has_all(font, text))
+    }
+  }
+
+  var left = word
+  for char in text.chars {
+    invariant every font: Size {
+      if font / 64 == at {
+        (has_bit(left, font % 64) and @has_all(font, _rest))
+          == (has_bit(word, font % 64) and @has_all(font, text))
+      }
+    }
+
+    if left == 0 { break }
+    left &= @word_for(char, at)
+  }
+
+  left
+}
+
+inline fn Coverage.word_for(self, char: Char, at: Size) -> u64 {
+  proved require at < @width
+  claim never panics
+  claim every font: Size {
+    if font / 64 == at {
+      has_bit(result, font % 64) == (font < @fonts.size and has_code(@fonts[font], Int(char)))
+    }
+  }
+
+  id = @set_id(char)
+  prove font_sets.nth(@sets, @width, id) == @merged.sets[id]
+  word = @sets[Int(id) * @width + at]
+  prove word == @merged.sets[id][at]
+  prove every font: Size {
+    if font / 64 == at { has_bit(word, font % 64) == holds(@merged.sets[id], font) }
+  }
+
+  word
 }
 
 // How large an index's tables are.

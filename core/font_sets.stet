@@ -15,6 +15,15 @@ pub spec fn holds(fonts: [u64], font: Int) -> Bool {
   0 <= font < 64 * fonts.size and has_bit(fonts[font / 64], font % 64)
 }
 
+// One of the sets that lie end to end in `words`, or no words if there's no such set.
+pub spec fn nth(words: [u64], width: Int, n: Int) -> [u64] {
+  if 0 <= n * width <= n * width + width <= words.size {
+    words[n * width..n * width + width]
+  } else {
+    []
+  }
+}
+
 pub fn width_for(font_count: Size) -> Width {
   claim font_count <= 64 * result
 
@@ -154,6 +163,17 @@ pub fn list(fonts: [u64]) -> List<Size> {
 pub spec fn is_rising(numbers: [Int]) -> Bool {
   every later in 0..numbers.size {
     every earlier in 0..later { numbers[earlier] < numbers[later] }
+  }
+}
+
+pub proof fn joined_sets(sets: [List<u64>], width: Int) {
+  require width > 0 and every set in sets { set.size == width }
+  claim sets.flat_map(set => set).size == sets.size * width
+  claim every n, set in sets { nth(sets.flat_map(each => each), width, n) == set }
+
+  if sets.last() is some(last) {
+    joined_sets(sets[..sets.size - 1], width)
+    prove sets.flat_map(set => set) == sets[..sets.size - 1].flat_map(set => set) + last
   }
 }
 

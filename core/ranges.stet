@@ -11,6 +11,10 @@ pub spec fn has_code(ranges: [Range], code: Int) -> Bool {
   any range in ranges { range.first <= code <= range.last }
 }
 
+pub spec fn has_text(ranges: [Range], text: [u8]) -> Bool {
+  every code in utf8_chars(text) { has_code(ranges, code) }
+}
+
 // `written` is the range that was refused, as it was given.
 pub data InvalidRange { written: Text }
 

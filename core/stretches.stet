@@ -41,7 +41,7 @@ pub spec fn are_in_order(stretches: [Stretch]) -> Bool {
 }
 
 // Each code point below `end` is in a stretch that names the right set.
-pub spec fn name_right_sets(
+spec fn name_right_sets(
   stretches: [Stretch],
   sets: [List<u64>],
   fonts: [List<Range>],
@@ -54,15 +54,21 @@ pub spec fn name_right_sets(
   }
 }
 
+// Every code point is in one stretch, whose set has exactly the fonts that have that code point.
+pub spec fn Merged.describes(self, fonts: [List<Range>], width: Int) -> Bool {
+  0 < @stretches.size <= last_code_point + 1
+    and @stretches[0].first == 0
+    and are_in_order(@stretches)
+    and name_right_sets(@stretches, @sets, fonts, last_code_point + 1)
+    and every set in @sets { set.size == width }
+}
+
 // Takes each font's ranges, which may be in any order and may overlap.
 pub fn merge(fonts: [List<Range>], width: Width) -> Merged {
   require fonts.size <= 64 * width
   claim never panics
   claim terminates
-  claim 0 < result.stretches.size <= last_code_point + 1 and result.stretches[0].first == 0
-  claim are_in_order(result.stretches)
-  claim name_right_sets(result.stretches, result.sets, fonts, last_code_point + 1)
-  claim every set in result.sets { set.size == width }
+  claim result.describes(fonts, width)
 
   edges = sorted_edges(fonts)
   var sweep = Sweep {
