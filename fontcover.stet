@@ -7,12 +7,12 @@
 
 pub module
 
-part scanning, splitting
+part rules, scanning, splitting
 
 import unicode
 import ./core/clusters { each_cluster }
 import ./core/coverage { Coverage }
-import ./core/font_sets
+import ./core/font_sets { holds }
 import ./core/planner
 import ./core/ranges
 import ./core/tally { Tally }
@@ -35,7 +35,19 @@ pub type Index {
   pub readonly names: List<Text>,  // Each font's name, by its FontId.
   installed: List<u64>,            // The set of fonts that aren't optional.
   coverage: Coverage,
+
+  // The fonts that it was made from. Only claims can read this, and it takes no room.
+  pub readonly fonts: ProofOnly<List<Font>>,
 } where installed.size == coverage.width
+  claim @names.size == @coverage.fonts.size == @fonts.size
+  claim every id: FontId {
+    holds(@installed, id) == (id < @fonts.size and not @fonts[id].is_optional)
+  }
+  claim every id, font in @fonts { is_credited(@coverage.fonts[id], font) }
+
+spec fn is_credited(credited: [Range], font: Font) -> Bool {
+  every code: Int { ranges.has_code(credited, code) == font.has(code) }
+}
 
 // Joiners, variation selectors, direction marks and the like. A renderer needs no glyph for these,
 // and many fonts list none, so the index credits them to every font.
@@ -48,17 +60,52 @@ fn ranges_with(property: Str) -> List<Range> {
 
 // Takes the fonts in the designers' order of preference, with their favorite first.
 pub fn Index.new(fonts: [Font]) -> Index {
+  claim never panics
+  claim terminates
+  claim result.fonts == fonts
+  claim result.names == fonts.map(font => font.name)
+
+  prove every font in fonts { is_credited(font.ranges + invisible_ranges, font) } by {
+    credits_invisibles(font)
+  }
+
   merged = Coverage(fonts.map(font => font.ranges + invisible_ranges))
   var installed = font_sets.empty(merged.width)
   for id, font in fonts {
+    invariant installed.size == merged.width
+    invariant every other: FontId {
+      holds(installed, other) == (other < id and not fonts[other].is_optional)
+    }
+
     if not font.is_optional { font_sets.add(edit installed, id) }
   }
 
-  Index { names: fonts.map(font => font.name), installed, coverage: merged }
+  Index {
+    names: fonts.map(font => font.name),
+    installed,
+    coverage: merged,
+    fonts: proof_only(fonts),
+  }
+}
+
+proof fn credits_invisibles(font: Font) {
+  claim is_credited(font.ranges + invisible_ranges, font)
+
+  prove every code: Int {
+    ranges.has_code(invisible_ranges, code) == unicode.is_default_ignorable_spec(code)
+  }
 }
 
 // Returns the fonts that can draw `char`, including optional ones, in order of preference.
 pub fn Index.fonts_for(self, char: Char) -> List<FontId> {
+  claim never panics
+  claim terminates
+  claim every id: FontId {
+    result.has(id) == (id < @fonts.size and @fonts[id].has(Int(char)))
+  }
+
+  claim font_sets.is_rising(result)
+
   font_sets.list(@coverage.fonts_for(char))
 }
 
