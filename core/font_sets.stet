@@ -17,6 +17,8 @@ pub spec fn holds(fonts: [u64], font: Int) -> Bool {
 
 // One of the sets that lie end to end in `words`, or no words if there's no such set.
 pub spec fn nth(words: [u64], width: Int, n: Int) -> [u64] {
+  claim result.size == width or result.size == 0
+
   if 0 <= n * width <= n * width + width <= words.size {
     words[n * width..n * width + width]
   } else {

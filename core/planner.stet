@@ -5,35 +5,96 @@
 // with a better font. So one pass goes backward to find how many changes each piece has ahead of
 // it, and another goes forward and takes the best font that costs no more than that.
 
-import ./font_sets { Width }
+part proofs/planner
+
+import ./font_sets { Width, holds }
+import ./plans
 
 // A font for a piece, with the fewest changes that the rest of the title then needs.
 type Choice { font: Size, changes: Int }
+
+// The planner's input, as claims see it.
+pub spec data Pieces { options: List<u64>, width: Int, count: Int }
+
+pub spec fn Pieces.of(options: [u64], width: Width) -> Pieces {
+  Pieces { options, width, count: options.size / width }
+}
+
+pub spec fn Pieces.allows(self, at: Int, font: Int) -> Bool {
+  opaque
+
+  claim if result { 0 <= font < 64 * @width }
+
+  holds(font_sets.nth(@options, @width, at), font)
+}
+
+pub spec fn Pieces.is_undrawable(self, at: Int) -> Bool {
+  every font: Size { not @allows(at, font) }
+}
+
+// A piece never gets a font that can't draw it, and never goes without if it has one.
+pub spec fn Pieces.fits(self, plan: [Size?]) -> Bool {
+  plan.size == @count and every at, choice in plan {
+    if choice is some(font) { @allows(at, font) } else { @is_undrawable(at) }
+  }
+}
+
+pub spec fn Pieces.is_best(self, plan: [Size?]) -> Bool {
+  @fits(plan) and every other: List<Size?> {
+    if @fits(other) { plans.is_as_good(plan, other) }
+  }
+}
 
 // `options` has one set for each piece, end to end. The answer has the fewest changes, and of all
 // such answers, has the more preferred font at the first piece where they differ. A piece whose set
 // is empty gets none, and has no effect on the others.
 pub fn choose_fonts(options: [u64], width: Width) -> List<Size?> {
-  require options.size % width == 0
-  claim result.size == options.size / width
+  spec pieces = Pieces.of(options, width)
 
-  // A piece never gets a font that can't draw it, and never goes without if it has one.
-  tested claim every piece, choice in result {
-    fonts = options.chunk(piece, width)
-    if choice is some(font) { font_sets.has(fonts, font) } else { font_sets.is_empty(fonts) }
-  }
+  require options.size % width == 0
+  claim never panics
+  claim terminates
+  claim result.size == options.size / width
+  claim pieces.is_best(result)
 
   starts = best_starts(options, width)
   var chosen = List<Size?>.filled(starts.size, none), current: Choice? = none
+  spec var held_before: [Size?] = [none]
   for piece, start in starts {
-    best = start else continue
-    fonts = options.chunk(piece, width)
-    choice = if current is some(held) and should_keep(held, best, fonts) { held } else { best }
-    chosen[piece] = choice.font
-    current = choice
+    invariant chosen.size == starts.size and every at in piece..chosen.size { chosen[at] is none }
+    invariant pieces.are_best_steps(chosen, held_before, piece)
+    invariant held_before[piece] == current?.font and pieces.is_in_range(current?.font)
+    invariant if current is some(held) { held.changes == pieces.least_cost(piece, held.font) }
+
+    prove pieces.is_best_start(piece, start)
+    if start is some(best) {
+      fonts = options_for(options, width, piece)
+      choice = if current is some(held) and should_keep(held, best, fonts) { held } else { best }
+      proof step_is_best(pieces, piece, current?.font, best, choice.font)
+      chosen[piece] = choice.font
+      current = choice
+    } else {
+      proof gap_is_free(pieces, piece, current?.font)
+      prove pieces.is_best_step(piece, current?.font, none)
+    }
+
+    spec held_before = held_before + [current?.font]
   }
 
+  proof best_steps_make_best_plan(pieces, chosen, held_before)
   chosen
+}
+
+inline fn options_for(options: [u64], width: Width, piece: Size) -> [u64] {
+  proved require piece < options.size / width
+  claim never panics
+  claim result.size == width
+  claim every font: Size {
+    holds(result, font) == Pieces.of(options, width).allows(piece, font)
+  }
+
+  prove (piece + 1) * width <= options.size
+  options.chunk(piece, width)
 }
 
 // With no change to spare, the font that's held has to go on, and is known to be able to. With one
@@ -44,21 +105,48 @@ fn should_keep(held: Choice, best: Choice, fonts: [u64]) -> Bool {
 
 // Returns the choice that each piece would get if the title began there.
 fn best_starts(options: [u64], width: Width) -> List<Choice?> {
+  spec pieces = Pieces.of(options, width)
+
+  claim never panics
+  claim terminates
+  claim result.size == pieces.count
+    and every at, start in result { pieces.is_best_start(at, start) }
+
   var starts = List<Choice?>.filled(options.size / width, none)
 
   // The leaders are the fonts that need only `changes` changes. Any other font that can draw the
   // piece needs exactly one more, so there's no need to keep a count for each font.
-  var leaders = List.filled(width, u64.max_value()), changes = 0
+  var leaders = font_sets.empty(width), changes = 0
+  font_sets.add_all(edit leaders)
   for piece in reverse 0..starts.size {
-    fonts = options.chunk(piece, width)
-    if font_sets.is_empty(fonts) { continue }
-    font_sets.intersect(edit leaders, fonts)
-    if font_sets.is_empty(leaders) {
-      leaders.copy_from(fonts)
-      changes += 1
+    invariant starts.size == pieces.count and leaders.size == width
+    invariant changes == pieces.fewest(piece) and 0 <= changes <= starts.size - piece
+    invariant every font: Size { holds(leaders, font) == pieces.leads(piece, font) }
+    invariant every at, start in starts {
+      if at < piece { start is none } else { pieces.is_best_start(at, start) }
     }
 
-    starts[piece] = font_sets.most_preferred(leaders).map(font => Choice { font, changes })
+    fonts = options_for(options, width, piece)
+    if font_sets.is_empty(fonts) {
+      prove pieces.is_undrawable(piece)
+      continue
+    }
+
+    prove not pieces.is_undrawable(piece)
+    font_sets.intersect(edit leaders, fonts)
+    if font_sets.is_empty(leaders) {
+      prove pieces.forces_change(piece)
+      leaders.copy_from(fonts)
+      prove leaders == fonts
+      changes += 1
+    } else {
+      prove not pieces.forces_change(piece)
+    }
+
+    prove every font: Size { holds(leaders, font) == pieces.leads(piece, font) }
+    start = font_sets.most_preferred(leaders).map(font => Choice { font, changes })
+    prove pieces.is_best_start(piece, start)
+    starts[piece] = start
   }
 
   starts
