@@ -10,7 +10,7 @@ pub module
 part rules, scanning, splitting
 
 import unicode
-import ./core/clusters { each_cluster }
+import ./core/clusters
 import ./core/coverage { Coverage }
 import ./core/font_sets { holds }
 import ./core/planner

@@ -68,14 +68,19 @@ fn Scanner.check_clusters(edit self, title: Str) {
   // A font completes the title if it can draw the whole of every cluster that's undrawable now.
   var is_complete = true
   font_sets.add_all(edit @completing_fonts)
-  each_cluster(title, (cluster, _) => {
+  var rest: Size = 0
+  while rest < title.size {
+    invariant title.is_boundary(rest)
+
+    cluster = title[rest..clusters.next_cut(title, rest)]
+    rest += cluster.size
     font_sets.add_all(edit @cluster_fonts)
     @index.coverage.narrow(edit @cluster_fonts, cluster)
-    if font_sets.overlap(@cluster_fonts, @index.installed) { return }
+    if font_sets.overlap(@cluster_fonts, @index.installed) { continue }
     is_complete = false
     font_sets.intersect(edit @completing_fonts, @cluster_fonts)
     @note_undrawable(cluster)
-  })
+  }
 
   if not is_complete {
     @incomplete_titles += 1

@@ -35,13 +35,17 @@ fn Index.split_by_cluster(self, title: Str) -> List<Run> {
   most_clusters = title.char_count()
   ends.reserve(most_clusters)
   options.reserve(most_clusters * @coverage.width)
-  each_cluster(title, (cluster, end) => {
-    invariant (ends.last() else 0) <= title.size and options.size == ends.size * @coverage.width
+  var start: Size = 0
+  while start < title.size {
+    invariant start == (ends.last() else 0) and title.is_boundary(start)
+    invariant options.size == ends.size * @coverage.width
 
+    end = clusters.next_cut(title, start)
     ends.push(end)
     options.extend(@installed)
-    @coverage.narrow(edit options.last_items(@coverage.width), cluster)
-  })
+    @coverage.narrow(edit options.last_items(@coverage.width), title[start..end])
+    start = end
+  }
 
   join_runs(title, ends, planner.choose_fonts(options, @coverage.width))
 }

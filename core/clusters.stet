@@ -7,22 +7,80 @@
 
 import unicode
 
-// Calls `visit` with each cluster of `text` in order, and the byte offset of its end.
-pub fn each_cluster(text: Str, visit: fn(Str, Size)) {
-  var start = 0, end = 0
-  for grapheme in unicode.graphemes(text) {
-    if end > 0 and not starts_with_mark(grapheme) {
-      visit(text[start..end], end)
-      start = end
-    }
-
-    end += grapheme.size
-  }
-
-  if not text.is_empty() { visit(text[start..], text.size) }
+// A combining mark, such as an accent, is at this offset.
+pub spec fn is_mark_at(text: Str, at: Int) -> Bool {
+  text.bytes.decode_char(at) is some((char, _))
+    and unicode.category(char) is :nonspacing_mark | :spacing_mark | :enclosing_mark
 }
 
-fn starts_with_mark(text: Str) -> Bool {
-  text.bytes.decode_char(0) is some((char, _))
+// Where a cluster that begins at `start` ends.
+spec fn end_of(text: Str, start: Int) -> Int {
+  require 0 <= start < text.size <= Size.max_items() and text.is_boundary(start)
+  claim start < result <= text.size and text.is_boundary(result) and not is_mark_at(text, result)
+  decreases text.size - start
+
+  end = start + unicode.first_grapheme_size(text[start..])
+  if is_mark_at(text, end) { end_of(text, end) } else { end }
+}
+
+spec fn cuts_from(text: Str, start: Int) -> [Int] {
+  require 0 <= start <= text.size <= Size.max_items() and text.is_boundary(start)
+  claim result.size > 0 and result[0] == start and result[result.size - 1] == text.size
+  claim every cut in result { start <= cut <= text.size and text.is_boundary(cut) }
+  claim every at in 0..result.size - 1 {
+    result[at] < text.size and result[at + 1] == end_of(text, result[at])
+  }
+
+  claim every later in 0..result.size {
+    every earlier in 0..later { result[earlier] < result[later] }
+  }
+
+  decreases text.size - start
+
+  if start == text.size { [start] } else { [start] + cuts_from(text, end_of(text, start)) }
+}
+
+// The byte offset at which each cluster begins, and then the text's size.
+pub spec fn cuts(text: Str) -> [Int] {
+  opaque
+
+  claim result.size > 0 and result[0] == 0 and result[result.size - 1] == text.size
+  claim every cut in result { 0 <= cut <= text.size and text.is_boundary(cut) }
+  claim every later in 0..result.size {
+    every earlier in 0..later { result[earlier] < result[later] }
+  }
+
+  // No mark is ever cut off from what's before it.
+  claim every at in 1..result.size { not is_mark_at(text, result[at]) }
+
+  cuts_from(text, 0)
+}
+
+// Returns where the cluster that begins at `start` ends.
+pub fn next_cut(text: Str, start: Size) -> Size {
+  proved require start < text.size and text.is_boundary(start)
+  claim never panics
+  claim terminates
+  claim start < result <= text.size and text.is_boundary(result)
+  claim every at in 0..cuts(text).size - 1 {
+    if cuts(text)[at] == start { result == cuts(text)[at + 1] }
+  }
+
+  var end = start
+  loop {
+    invariant start <= end < text.size
+      and text.is_boundary(end)
+      and end_of(text, end) == end_of(text, start)
+    decreases text.size - end
+
+    end += unicode.first_graphemes(text[end..], 1).size
+    if not has_mark_at(text, end) { return end }
+  }
+}
+
+fn has_mark_at(text: Str, at: Int) -> Bool {
+  claim result == is_mark_at(text, at)
+
+  text.bytes.decode_char(at) is some((char, _))
     and unicode.category(char) is :nonspacing_mark | :spacing_mark | :enclosing_mark
 }

@@ -1,9 +1,11 @@
 fn cut(text: Str) -> List<Text> {
-  var clusters = List<Text>()
-  each_cluster(text, (cluster, end) => {
-    clusters.push(cluster)
+  var clusters = List<Text>(), start: Size = 0
+  while start < text.size {
+    end = next_cut(text, start)
+    clusters.push(text[start..end])
     expect clusters.join("") == text[..end]
-  })
+    start = end
+  }
 
   clusters
 }
