@@ -7,13 +7,14 @@
 
 pub module
 
-part rules, scanning, splitting
+part proofs/splitting, rules, scanning, splitting
 
 import unicode
 import ./core/clusters
 import ./core/coverage { Coverage }
 import ./core/font_sets { holds }
 import ./core/planner
+import ./core/plans
 import ./core/ranges
 import ./core/tally { Tally }
 

@@ -16,3 +16,78 @@ pub spec fn Font.has_all(self, text: [u8]) -> Bool {
 pub spec fn can_draw(fonts: [Font], id: Int, text: [u8]) -> Bool {
   0 <= id < fonts.size and not fonts[id].is_optional and fonts[id].has_all(text)
 }
+
+pub spec fn is_drawable(fonts: [Font], text: [u8]) -> Bool {
+  any id in 0..fonts.size { can_draw(fonts, id, text) }
+}
+
+// The byte offset at which each letter begins, and then the title's size. Here a letter always
+// includes its marks.
+pub spec fn cuts(title: Str) -> [Int] { clusters.cuts(title) }
+
+pub spec fn letter_count(title: Str) -> Int { cuts(title).size - 1 }
+
+pub spec fn letter(title: Str, at: Int) -> [u8] {
+  if 0 <= at < letter_count(title) { title.bytes[cuts(title)[at]..cuts(title)[at + 1]] } else { [] }
+}
+
+// `plan` gives each letter a font that can draw it, or none if there's no such font.
+pub spec fn is_plan(fonts: [Font], title: Str, plan: [FontId?]) -> Bool {
+  plan.size == letter_count(title) and every at, choice in plan {
+    if choice is some(id) {
+      can_draw(fonts, id, letter(title, at))
+    } else {
+      not is_drawable(fonts, letter(title, at))
+    }
+  }
+}
+
+// No other plan has fewer font changes, or has as few and wins the tie.
+pub spec fn is_best_plan(fonts: [Font], title: Str, plan: [FontId?]) -> Bool {
+  is_plan(fonts, title, plan) and every other: List<FontId?> {
+    if is_plan(fonts, title, other) { plans.is_as_good(plan, other) }
+  }
+}
+
+pub spec fn Run.end(self) -> Int { @start + @text.size }
+
+// The runs cover the title up to `end`, in order and with no gaps. Each has the text that's at its
+// `start`, begins with a whole letter, isn't empty, and has a different font from the one before.
+pub spec fn are_runs_of(runs: [Run], title: Str, end: Int) -> Bool {
+  (runs.last()?.end() else 0) == end and every at, run in runs {
+    run.start < run.end() <= title.size
+      and run.text.bytes == title.bytes[run.start..run.end()]
+      and cuts(title).has(run.start)
+      and if at == 0 {
+        run.start == 0
+      } else {
+        run.start == runs[at - 1].end() and run.font != runs[at - 1].font
+      }
+  }
+}
+
+// The font of the run that has the byte at `offset`.
+pub spec fn font_at(runs: [Run], offset: Int) -> FontId? {
+  last = runs.last() else return none
+  if offset >= last.start { last.font } else { font_at(runs[..runs.size - 1], offset) }
+}
+
+// The font that the runs give each letter.
+pub spec fn plan_of(runs: [Run], title: Str) -> [FontId?] {
+  opaque
+
+  claim result.size == letter_count(title)
+  claim every at, font in result { font == font_at(runs, cuts(title)[at]) }
+
+  cuts(title)[..letter_count(title)].map(cut => font_at(runs, cut))
+}
+
+pub spec fn is_best_split(runs: [Run], fonts: [Font], title: Str) -> Bool {
+  are_runs_of(runs, title, title.size) and is_best_plan(fonts, title, plan_of(runs, title))
+}
+
+// The runs' texts, end to end.
+pub spec fn joined(runs: [Run]) -> [u8] {
+  last = runs.last() else return []
+  joined(runs[..runs.size - 1]) + last.text.bytes
+}

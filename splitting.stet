@@ -15,62 +15,118 @@ pub data Run {
 // font, which doesn't count as a change.
 pub fn Index.split(self, title: Str) -> List<Run> {
   from title
+  claim never panics
+  claim terminates
   claim joined(result) == title.bytes
+  claim is_best_split(result, @fonts, title)
 
-  if title.is_empty() { return [] }
+  @split_in_one_font(title) else @split_by_cluster(title)
+}
 
-  // Most titles fit one font, and then it doesn't matter where their clusters are.
-  if @coverage.best_for_all(@installed, title) is some(font) {
-    return [Run { text: title, start: 0, font }]
+// Most titles fit one font, and then it doesn't matter where their clusters are.
+inline fn Index.split_in_one_font(self, title: Str) -> List<Run>? {
+  from title
+  claim never panics
+  claim if result is some(runs) {
+    joined(runs) == title.bytes and is_best_split(runs, @fonts, title)
   }
 
-  @split_by_cluster(title)
+  if title.is_empty() { return some([]) }
+  font = try @coverage.best_for_all(@installed, title)
+  runs: List<Run> = [Run { text: title, start: 0, font }]
+  proof index_agrees(self, title)
+  proof one_font_is_best(@fonts, title, plan_of(runs, title), font)
+  runs
 }
 
 fn Index.split_by_cluster(self, title: Str) -> List<Run> {
   from title
-  claim joined(result) == title.bytes
+  claim never panics
+  claim terminates
+  claim joined(result) == title.bytes and is_best_split(result, @fonts, title)
 
+  width = @coverage.width
   var ends = List<Size>(), options = List<u64>()
   most_clusters = title.char_count()
   ends.reserve(most_clusters)
-  options.reserve(most_clusters * @coverage.width)
+
+  // This is only a hint, and no machine has the memory for a title that would overflow it.
+  options.reserve(most_clusters.saturating_mul(width))
   var start: Size = 0
+  spec var sets: [List<u64>] = []
   while start < title.size {
-    invariant start == (ends.last() else 0) and title.is_boundary(start)
-    invariant options.size == ends.size * @coverage.width
+    invariant ends.size <= letter_count(title) and start == cuts(title)[ends.size]
+    invariant every at, end in ends { end == cuts(title)[at + 1] }
+    invariant sets.size == ends.size and options == sets.flat_map(set => set)
+    invariant every at, set in sets {
+      set.size == width and are_options(set, @fonts, letter(title, at))
+    }
+
+    decreases title.size - start
 
     end = clusters.next_cut(title, start)
+    prove title.bytes[start..end] == letter(title, ends.size)
+    spec known = options.size
+    @push_options(edit options, title[start..end])
+    spec sets = sets + [options[known..]]
     ends.push(end)
-    options.extend(@installed)
-    @coverage.narrow(edit options.last_items(@coverage.width), title[start..end])
     start = end
   }
 
-  join_runs(title, ends, planner.choose_fonts(options, @coverage.width))
+  proof font_sets.joined_sets(sets, width)
+  spec pieces = planner.Pieces.of(options, width)
+  prove pieces.count == letter_count(title)
+  plan = planner.choose_fonts(options, width)
+  proof best_for_pieces_is_best(pieces, @fonts, title, plan)
+  join_runs(title, ends, plan)
 }
 
-// Takes where each piece of the title ends and its font, and joins neighbors that have the same
+// `set` has just the fonts that can draw `text`.
+spec fn are_options(set: [u64], fonts: [Font], text: [u8]) -> Bool {
+  every id: FontId { holds(set, id) == can_draw(fonts, id, text) }
+}
+
+inline fn Index.push_options(self, edit options: List<u64>, cluster: Str) {
+  claim never panics
+  claim options.size == old options.size + @coverage.width
+    and options[..old options.size] == old options
+  claim are_options(options[old options.size..], @fonts, cluster)
+
+  known = options.size
+  options.extend(@installed)
+  prove options[known..] == @installed
+  @coverage.narrow(edit options[known..], cluster)
+  proof index_agrees(self, cluster)
+}
+
+// Takes where each letter of the title ends and its font, and joins neighbors that have the same
 // one.
 fn join_runs(title: Str, ends: [Size], fonts: [FontId?]) -> List<Run> {
   from title
-  proved require ends.size == fonts.size and (ends.last() else 0) == title.size
-  claim joined(result) == title.bytes
+  proved require ends.size == fonts.size == letter_count(title)
+  proved require every at, end in ends { end == cuts(title)[at + 1] }
+  claim never panics
+  claim joined(result) == title.bytes and are_runs_of(result, title, title.size)
+  claim plan_of(result, title) == fonts
 
   var runs = List<Run>(), start = 0
+  spec var first = 0  // The first letter that isn't in a run yet.
   for piece, font in fonts {
-    invariant 0 <= start <= title.size and joined(runs) == title.bytes[..start]
+    invariant 0 <= first <= piece and start == cuts(title)[first]
+    invariant joined(runs) == title.bytes[..start] and are_runs_of(runs, title, start)
+    invariant every at in 0..first { font_at(runs, cuts(title)[at]) == fonts[at] }
+    invariant if piece == fonts.size {
+      first == piece
+    } else {
+      (every at in first..piece { fonts[at] == fonts[piece] })
+        and (runs.size == 0 or runs[runs.size - 1].font != fonts[piece])
+    }
 
     if piece + 1 < fonts.size and fonts[piece + 1] == font { continue }
     runs.push(Run { text: title[start..ends[piece]], start, font })
     start = ends[piece]
+    spec first = piece + 1
   }
 
   runs
-}
-
-// The runs' texts, end to end.
-pub spec fn joined(runs: [Run]) -> [u8] {
-  last = runs.last() else return []
-  joined(runs[..runs.size - 1]) + last.text.bytes
 }

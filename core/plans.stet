@@ -26,3 +26,22 @@ pub spec fn is_as_good(plan: [Size?], other: [Size?]) -> Bool {
   changes(plan, none) < changes(other, none)
     or (changes(plan, none) == changes(other, none) and wins_tie(plan, other))
 }
+
+// A plan that begins with `font`, and has no gaps, is free of changes just if it keeps that font.
+pub proof fn steady_plan(plan: [Size?], font: Size) {
+  require plan.size > 0 and plan[0] == font and every choice in plan { choice is not none }
+  claim changes(plan, none) == changes(plan, font)
+  claim (changes(plan, font) == 0) == every choice in plan { choice == font }
+  decreases plan.size
+
+  if plan.size > 1 and plan[1] == font { steady_plan(plan[1..], font) }
+}
+
+// Each of two plans wins the tie against the other just if they're the same.
+pub proof fn equal_plans_tie(plan: [Size?], other: [Size?]) {
+  require plan.size == other.size
+  claim (wins_tie(plan, other) and wins_tie(other, plan)) == (plan == other)
+  decreases plan.size
+
+  if plan.size > 0 { equal_plans_tie(plan[1..], other[1..]) }
+}
