@@ -20,7 +20,39 @@ pub fn Index.split(self, title: Str) -> List<Run> {
   claim joined(result) == title.bytes
   claim is_best_split(result, @fonts, title)
 
-  @split_in_one_font(title) else @split_by_cluster(title)
+  // The shortcut never changes the answer.
+  claim if @split_by_cluster(title) returns long_way { result == long_way }
+
+  // Nobody sees a box for a missing glyph, unless no font of the app's could have drawn that text.
+  claim every run in result {
+    if run.font is some(id) {
+      can_draw(@fonts, id, run.text)
+    } else {
+      not is_drawable(@fonts, run.text)
+    }
+  }
+
+  // Nobody sees an accent that has come off its letter.
+  claim every run in result { run.start == 0 or not clusters.is_mark_at(title, run.start) }
+
+  runs = @split_in_one_font(title) else @split_by_cluster(title)
+  prove every other: List<Run> {
+    if is_best_split(other, @fonts, title) { runs == other }
+  } by {
+    best_split_is_unique(runs, other, @fonts, title)
+  }
+
+  prove every at, run in runs {
+    if run.font is some(id) {
+      can_draw(@fonts, id, run.text)
+    } else {
+      not is_drawable(@fonts, run.text)
+    }
+  } by {
+    run_is_sound(runs, @fonts, title, at)
+  }
+
+  runs
 }
 
 // Most titles fit one font, and then it doesn't matter where their clusters are.

@@ -25,7 +25,8 @@ spec fn end_of(text: Str, start: Int) -> Int {
 
 spec fn cuts_from(text: Str, start: Int) -> [Int] {
   require 0 <= start <= text.size <= Size.max_items() and text.is_boundary(start)
-  claim result.size > 0 and result[0] == start and result[result.size - 1] == text.size
+  claim 0 < result.size <= text.size - start + 1
+  claim result[0] == start and result[result.size - 1] == text.size
   claim every cut in result { start <= cut <= text.size and text.is_boundary(cut) }
   claim every at in 0..result.size - 1 {
     result[at] < text.size and result[at + 1] == end_of(text, result[at])
@@ -44,7 +45,8 @@ spec fn cuts_from(text: Str, start: Int) -> [Int] {
 pub spec fn cuts(text: Str) -> [Int] {
   opaque
 
-  claim result.size > 0 and result[0] == 0 and result[result.size - 1] == text.size
+  claim 0 < result.size <= text.size + 1
+  claim result[0] == 0 and result[result.size - 1] == text.size
   claim every cut in result { 0 <= cut <= text.size and text.is_boundary(cut) }
   claim every later in 0..result.size {
     every earlier in 0..later { result[earlier] < result[later] }

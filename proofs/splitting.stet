@@ -99,3 +99,88 @@ proof fn best_for_pieces_is_best(
     if is_plan(fonts, title, other) { pieces.fits(other) }
   }
 }
+
+// A byte that's inside a run has that run's font.
+proof fn font_inside_run(runs: [Run], title: Str, end: Int, at: Int, offset: Int) {
+  require are_runs_of(runs, title, end)
+    and 0 <= at < runs.size
+    and runs[at].start <= offset < runs[at].end()
+  claim font_at(runs, offset) == runs[at].font and offset < end
+  decreases runs.size
+
+  if at < runs.size - 1 {
+    font_inside_run(runs[..runs.size - 1], title, runs[runs.size - 1].start, at, offset)
+  }
+}
+
+proof fn run_is_sound(runs: [Run], fonts: [Font], title: Str, at: Int) {
+  require is_best_split(runs, fonts, title) and 0 <= at < runs.size
+  claim if runs[at].font is some(id) {
+    can_draw(fonts, id, runs[at].text)
+  } else {
+    not is_drawable(fonts, runs[at].text)
+  }
+
+  run = runs[at]
+  prove cuts(title).has(run.start) and cuts(title).has(run.end())
+  from = cuts(title).find_where(cut => cut == run.start) else 0
+  to = cuts(title).find_where(cut => cut == run.end()) else 0
+  prove from < to and cuts(title)[from] == run.start and cuts(title)[to] == run.end()
+  prove every inside in from..to { plan_of(runs, title)[inside] == run.font } by {
+    font_inside_run(runs, title, title.size, at, cuts(title)[inside])
+  }
+
+  prove plan_of(runs, title)[from] == run.font
+  prove every id in 0..fonts.size {
+    fonts[id].has_all(run.text)
+      == every inside in from..to { fonts[id].has_all(letter(title, inside)) }
+  } by {
+    has_all_by_letters(fonts[id], title, from, to)
+  }
+}
+
+// The rules allow only one split of a title.
+proof fn best_split_is_unique(runs: [Run], other: [Run], fonts: [Font], title: Str) {
+  require is_best_split(runs, fonts, title) and is_best_split(other, fonts, title)
+  claim runs == other
+
+  prove plans.is_as_good(plan_of(runs, title), plan_of(other, title))
+  prove plans.is_as_good(plan_of(other, title), plan_of(runs, title))
+
+  plans.equal_plans_tie(plan_of(runs, title), plan_of(other, title))
+  same_plan_gives_same_runs(runs, other, title, 0)
+}
+
+proof fn same_plan_gives_same_runs(runs: [Run], other: [Run], title: Str, at: Int) {
+  require are_runs_of(runs, title, title.size) and are_runs_of(other, title, title.size)
+  require plan_of(runs, title) == plan_of(other, title)
+  require 0 <= at <= runs.size and at <= other.size and runs[..at] == other[..at]
+  claim runs == other
+  decreases runs.size - at
+
+  if at > 0 { prove runs[at - 1] == other[at - 1] }
+  prove (at == runs.size) == (at == other.size)
+  if at == runs.size { return }
+  run_is_no_shorter(runs, other, title, at)
+  run_is_no_shorter(other, runs, title, at)
+  prove runs[at] == other[at]
+  same_plan_gives_same_runs(runs, other, title, at + 1)
+}
+
+proof fn run_is_no_shorter(runs: [Run], other: [Run], title: Str, at: Int) {
+  require are_runs_of(runs, title, title.size) and are_runs_of(other, title, title.size)
+  require plan_of(runs, title) == plan_of(other, title)
+  require 0 <= at < runs.size and at < other.size and runs[at].start == other[at].start
+  claim runs[at].font == other[at].font and runs[at].end() >= other[at].end()
+
+  prove every cut in cuts(title) {
+    if cut < title.size { font_at(runs, cut) == font_at(other, cut) }
+  }
+
+  font_inside_run(runs, title, title.size, at, runs[at].start)
+  font_inside_run(other, title, title.size, at, runs[at].start)
+  if runs[at].end() < other[at].end() {
+    font_inside_run(runs, title, title.size, at + 1, runs[at].end())
+    font_inside_run(other, title, title.size, at, runs[at].end())
+  }
+}
