@@ -7,7 +7,7 @@
 
 pub module
 
-part proofs/splitting, rules, scanning, splitting
+part proofs/scanning, proofs/splitting, rules, scanning, splitting
 
 import unicode
 import ./core/clusters

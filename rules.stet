@@ -91,3 +91,51 @@ pub spec fn joined(runs: [Run]) -> [u8] {
   last = runs.last() else return []
   joined(runs[..runs.size - 1]) + last.text.bytes
 }
+
+// Each of the title's letters can be drawn. Only a proof can make a title that's over this size.
+pub spec fn is_complete(fonts: [Font], title: Str) -> Bool {
+  opaque
+
+  title.size <= Size.max_items()
+    and every at in 0..letter_count(title) { is_drawable(fonts, letter(title, at)) }
+}
+
+// The same fonts, once the app has added the one with this id.
+pub spec fn with_added(fonts: [Font], id: Int) -> [Font] {
+  font = fonts.get(id) else return fonts
+  fonts.with_item_at(id, Font { ..font, is_optional: false })
+}
+
+pub spec fn completes(fonts: [Font], id: Int, title: Str) -> Bool {
+  not is_complete(fonts, title) and is_complete(with_added(fonts, id), title)
+}
+
+pub spec fn count_incomplete(fonts: [Font], titles: [Text]) -> Int {
+  titles.count(title => not is_complete(fonts, title))
+}
+
+pub spec fn count_completed(fonts: [Font], id: Int, titles: [Text]) -> Int {
+  titles.count(title => completes(fonts, id, title))
+}
+
+// The greatest gain is first, ties are in order of preference, and no font is listed twice.
+pub spec fn are_ranked(gains: [Gain]) -> Bool {
+  every later in 0..gains.size {
+    every earlier in 0..later { gains[earlier].beats(gains[later]) }
+  }
+}
+
+pub spec fn Gain.beats(self, other: Gain) -> Bool {
+  @titles > other.titles or (@titles == other.titles and @font < other.font)
+}
+
+// The titles are counted rightly, and just the optional fonts are listed, each with its true gain.
+pub spec fn Report.has_right_counts(self, fonts: [Font], titles: [Text]) -> Bool {
+  @titles == titles.size
+    and @incomplete_titles == count_incomplete(fonts, titles)
+    and are_ranked(@gains)
+    and (every id, font in fonts { font.is_optional == @gains.any(gain => gain.font == id) })
+    and every gain in @gains {
+      gain.font < fonts.size and gain.titles == count_completed(fonts, gain.font, titles)
+    }
+}

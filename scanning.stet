@@ -24,12 +24,29 @@ pub data Report {
 
 // Returns the optional font that would complete the most titles, or none if none would complete
 // any.
-pub fn Report.best_gain(self) -> Gain? { @gains.first_where(gain => gain.titles > 0) }
+pub fn Report.best_gain(self) -> Gain? {
+  claim never panics
+  claim (result is none) == every gain in @gains { gain.titles <= 0 }
+  claim if are_ranked(@gains) and result is some(best) {
+    best.titles > 0
+      and @gains.has(best)
+      and every gain in @gains { gain == best or best.beats(gain) }
+  }
+
+  @gains.first_where(gain => gain.titles > 0)
+}
 
 // Scans a catalog that's all in memory. For one that isn't, use a Scanner.
 pub fn Index.scan(self, titles: [Str]) -> Report {
+  claim result.has_right_counts(@fonts, titles)
+
   var scanner = Scanner(self)
-  for title in titles { scanner.add(title) }
+  for done, title in titles {
+    invariant scanner.fonts() == @fonts and scanner.added == titles[..done]
+
+    scanner.add(title)
+  }
+
   scanner.report()
 }
 
@@ -38,79 +55,178 @@ pub type Scanner {
   index: read Index,
   titles: Int = 0,
   incomplete_titles: Int = 0,
-  missing_chars: Tally<Char>,
-  missing_combinations: Tally<Text>,
   completed_by: List<Int>,  // A count of titles for each font.
+  checker: Checker,
 
-  // These two sets are scratch space for `check_clusters`.
-  cluster_fonts: List<u64>,
-  completing_fonts: List<u64>,
+  // The titles so far. Only claims can read this, and it takes no room.
+  pub readonly added: ProofOnly<List<Text>> = proof_only([]),
 }
-  claim @cluster_fonts.size == @completing_fonts.size == @index.coverage.width
+  claim @checker.fits(@index) and @completed_by.size == @index.fonts.size
+  claim @titles == @added.size and @incomplete_titles == count_incomplete(@index.fonts, @added)
+  claim every id, count in @completed_by { count == count_completed(@index.fonts, id, @added) }
+
+pub spec fn Scanner.fonts(self) -> [Font] { @index.fonts }
 
 pub fn Scanner.new(index: Index) -> Scanner {
+  claim never panics
+  claim result.fonts() == index.fonts and result.added.size == 0
+
   Scanner {
     index,
-    missing_chars: Tally<Char>.new(),
-    missing_combinations: Tally<Text>.new(),
     completed_by: List.filled(index.names.size, 0),
-    cluster_fonts: font_sets.empty(index.coverage.width),
-    completing_fonts: font_sets.empty(index.coverage.width),
+    checker: Checker {
+      missing_chars: Tally<Char>.new(),
+      missing_combinations: Tally<Text>.new(),
+      cluster_fonts: font_sets.empty(index.coverage.width),
+      completing_fonts: font_sets.empty(index.coverage.width),
+    },
   }
 }
 
 pub fn Scanner.add(edit self, title: Str) {
-  if @index.coverage.best_for_all(@index.installed, title) is none { @check_clusters(title) }
-  @titles += 1
-}
+  claim @added == old @added + [title] and @fonts() == (old self).fonts()
 
-fn Scanner.check_clusters(edit self, title: Str) {
-  // A font completes the title if it can draw the whole of every cluster that's undrawable now.
-  var is_complete = true
-  font_sets.add_all(edit @completing_fonts)
-  var rest: Size = 0
-  while rest < title.size {
-    invariant title.is_boundary(rest)
-
-    cluster = title[rest..clusters.next_cut(title, rest)]
-    rest += cluster.size
-    font_sets.add_all(edit @cluster_fonts)
-    @index.coverage.narrow(edit @cluster_fonts, cluster)
-    if font_sets.overlap(@cluster_fonts, @index.installed) { continue }
-    is_complete = false
-    font_sets.intersect(edit @completing_fonts, @cluster_fonts)
-    @note_undrawable(cluster)
-  }
-
-  if not is_complete {
+  if @index.coverage.best_for_all(@index.installed, title) is some(_font) {
+    proof one_font_completes(@index, _font, title)
+  } else if not @checker.check(@index, title, @titles) {
     @incomplete_titles += 1
-    for font in font_sets.list(@completing_fonts) { @completed_by[font] += 1 }
+    count_each(edit @completed_by, @checker.completing_fonts)
+  }
+
+  prove every id, count in @completed_by {
+    count == (old @completed_by)[id] + Int(completes(@index.fonts, id, title))
+  }
+
+  @titles += 1
+  @added = proof_only(@added + [title])
+}
+
+// Adds one to the count of each font in the set.
+fn count_each(edit counts: [Int], fonts: [u64]) {
+  claim every id, count in counts { count == (old counts)[id] + Int(holds(fonts, id)) }
+
+  listed = font_sets.list(fonts)
+  for done, font in listed {
+    invariant every id, count in counts { count == (old counts)[id] + Int(listed[..done].has(id)) }
+
+    counts[font] += 1
   }
 }
 
-fn Scanner.note_undrawable(edit self, cluster: Str) {
+// Goes through the clusters of the titles that no one font can draw, and tallies what's missing.
+type Checker {
+  missing_chars: Tally<Char>,
+  missing_combinations: Tally<Text>,
+
+  // These two sets are kept from one title to the next, to save allocating them.
+  cluster_fonts: List<u64>,
+  completing_fonts: List<u64>,
+}
+
+spec fn Checker.fits(self, index: Index) -> Bool {
+  @cluster_fonts.size == @completing_fonts.size == index.coverage.width
+}
+
+// Returns whether the title is complete. If it isn't, this leaves the fonts that would complete it
+// in `completing_fonts`. `position` is the title's in the catalog.
+fn Checker.check(edit self, index: Index, title: Str, position: Int) -> Bool {
+  proved require @fits(index)
+  claim @fits(index) and result == is_complete(index.fonts, title)
+  claim result or every id: FontId {
+    holds(@completing_fonts, id) == (id < index.fonts.size and completes(index.fonts, id, title))
+  }
+
+  // A font completes the title if it can draw the whole of every cluster that's undrawable now.
+  var has_gap = false, start: Size = 0
+  font_sets.add_all(edit @completing_fonts)
+  spec var done = 0
+  while start < title.size {
+    invariant @fits(index) and 0 <= done <= letter_count(title) and start == cuts(title)[done]
+    invariant has_gap == any at in 0..done { not is_drawable(index.fonts, letter(title, at)) }
+    invariant every id: FontId {
+      holds(@completing_fonts, id)
+        == (id < 64 * index.coverage.width and fills_gaps(index, id, title, done))
+    }
+
+    decreases title.size - start
+
+    cluster = title[start..clusters.next_cut(title, start)]
+    prove cluster.bytes == letter(title, done)
+    if not index.can_draw_with(edit @cluster_fonts, cluster) {
+      has_gap = true
+      font_sets.intersect(edit @completing_fonts, @cluster_fonts)
+      @note_undrawable(index, cluster, position)
+    }
+
+    start += cluster.size
+    spec done += 1
+  }
+
+  prove has_gap == not is_complete(index.fonts, title)
+  prove if has_gap {
+    every id: FontId {
+      fills_gaps(index, id, title, done)
+        == (id < index.fonts.size and completes(index.fonts, id, title))
+    }
+  } by {
+    prove every id: FontId {
+      fills_gaps(index, id, title, done)
+        == (id < index.fonts.size and completes(index.fonts, id, title))
+    } by {
+      filling_gaps_completes(index, id, title)
+    }
+  }
+
+  not has_gap
+}
+
+// Returns whether the app can draw `cluster`, and sets `having` to all the fonts that have it.
+inline fn Index.can_draw_with(self, edit having: [u64], cluster: Str) -> Bool {
+  proved require having.size == @coverage.width
+  claim never panics
+  claim result == is_drawable(@fonts, cluster)
+  claim every id: FontId {
+    holds(having, id) == (id < 64 * having.size and @coverage.has_all(id, cluster))
+  }
+
+  font_sets.add_all(edit having)
+  @coverage.narrow(edit having, cluster)
+  proof index_agrees(self, cluster)
+  font_sets.overlap(having, @installed)
+}
+
+fn Checker.note_undrawable(edit self, index: Index, cluster: Str, position: Int) {
   var has_missing_char = false
   for char in cluster.chars {
-    if font_sets.overlap(@index.coverage.fonts_for(char), @index.installed) { continue }
+    if font_sets.overlap(index.coverage.fonts_for(char), index.installed) { continue }
     has_missing_char = true
-    @missing_chars.note(char, @titles)
+    @missing_chars.note(char, position)
   }
 
-  if not has_missing_char { @missing_combinations.note(cluster, @titles) }
+  if not has_missing_char { @missing_combinations.note(cluster, position) }
 }
 
 // Reports on the titles that have been added so far.
 pub fn Scanner.report(self) -> Report {
+  claim result.has_right_counts(@fonts(), @added)
+
   var gains = List<Gain>()
   for font, titles in @completed_by {
+    invariant every gain in gains { gain.font < font and gain.titles == @completed_by[gain.font] }
+    invariant every id in 0..font {
+      @index.fonts[id].is_optional == gains.any(gain => gain.font == id)
+    }
+
+    invariant gains.all_distinct(gain => gain.font)
+
     if not font_sets.has(@index.installed, font) { gains.push(Gain { font, titles }) }
   }
 
   Report {
     titles: @titles,
     incomplete_titles: @incomplete_titles,
-    missing_chars: @missing_chars.worst_first(),
-    missing_combinations: @missing_combinations.worst_first(),
+    missing_chars: @checker.missing_chars.worst_first(),
+    missing_combinations: @checker.missing_combinations.worst_first(),
     gains: gains.sorted_by(gain => (-gain.titles, gain.font)),
   }
 }
