@@ -16,6 +16,7 @@ import ./core/font_sets { holds }
 import ./core/planner
 import ./core/plans
 import ./core/ranges
+import ./core/stretches
 import ./core/tally { Tally }
 
 pub type CodePoint = ranges.CodePoint

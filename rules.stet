@@ -139,3 +139,55 @@ pub spec fn Report.has_right_counts(self, fonts: [Font], titles: [Text]) -> Bool
       gain.font < fonts.size and gain.titles == count_completed(fonts, gain.font, titles)
     }
 }
+
+// None of the app's fonts has this character.
+pub spec fn is_missing(fonts: [Font], code: Int) -> Bool {
+  every font in fonts { font.is_optional or not font.has(code) }
+}
+
+pub spec fn has_missing_char(fonts: [Font], text: [u8], char: Char) -> Bool {
+  utf8_chars(text).has(Int(char)) and is_missing(fonts, Int(char))
+}
+
+// The app's fonts have each character of `text`, but no one of them has them all.
+pub spec fn is_missing_combination(fonts: [Font], text: [u8]) -> Bool {
+  not is_drawable(fonts, text) and every code in utf8_chars(text) { not is_missing(fonts, code) }
+}
+
+pub spec fn has_letter(title: Str, text: [u8]) -> Bool {
+  title.size <= Size.max_items() and any at in 0..letter_count(title) { letter(title, at) == text }
+}
+
+// The positions of the titles in which `char` is a missing character.
+pub spec fn titles_with_char(fonts: [Font], titles: [Text], char: Char) -> [Int] {
+  claim result.size == 0 or result[result.size - 1] < titles.size
+
+  last = titles.last() else return []
+  earlier = titles_with_char(fonts, titles[..titles.size - 1], char)
+  if has_missing_char(fonts, last, char) { earlier + [titles.size - 1] } else { earlier }
+}
+
+// The positions of the titles that have `text` as a letter, if it's a missing combination.
+pub spec fn titles_with_combination(fonts: [Font], titles: [Text], text: [u8]) -> [Int] {
+  claim result.size == 0 or result[result.size - 1] < titles.size
+
+  last = titles.last() else return []
+  earlier = titles_with_combination(fonts, titles[..titles.size - 1], text)
+  if has_letter(last, text) and is_missing_combination(fonts, text) {
+    earlier + [titles.size - 1]
+  } else {
+    earlier
+  }
+}
+
+// Just what's missing is listed, with how many titles have it and the first of them.
+pub spec fn Report.lists_what_is_missing(self, fonts: [Font], titles: [Text]) -> Bool {
+  tally.are_worst_first(@missing_chars)
+    and tally.are_worst_first(@missing_combinations)
+    and (every char: Char {
+      tally.lists(@missing_chars, char, titles_with_char(fonts, titles, char))
+    })
+    and every text: Text {
+      tally.lists(@missing_combinations, text, titles_with_combination(fonts, titles, text))
+    }
+}

@@ -38,7 +38,10 @@ pub fn Report.best_gain(self) -> Gain? {
 
 // Scans a catalog that's all in memory. For one that isn't, use a Scanner.
 pub fn Index.scan(self, titles: [Str]) -> Report {
+  claim never panics
+  claim terminates
   claim result.has_right_counts(@fonts, titles)
+  claim result.lists_what_is_missing(@fonts, titles)
 
   var scanner = Scanner(self)
   for done, title in titles {
@@ -64,6 +67,7 @@ pub type Scanner {
   claim @checker.fits(@index) and @completed_by.size == @index.fonts.size
   claim @titles == @added.size and @incomplete_titles == count_incomplete(@index.fonts, @added)
   claim every id, count in @completed_by { count == count_completed(@index.fonts, id, @added) }
+  claim @checker.gaps.are_of(@index.fonts, @added)
 
 pub spec fn Scanner.fonts(self) -> [Font] { @index.fonts }
 
@@ -75,8 +79,7 @@ pub fn Scanner.new(index: Index) -> Scanner {
     index,
     completed_by: List.filled(index.names.size, 0),
     checker: Checker {
-      missing_chars: Tally<Char>.new(),
-      missing_combinations: Tally<Text>.new(),
+      gaps: Gaps { chars: Tally<Char>.new(), combinations: Tally<Text>.new() },
       cluster_fonts: font_sets.empty(index.coverage.width),
       completing_fonts: font_sets.empty(index.coverage.width),
     },
@@ -84,10 +87,14 @@ pub fn Scanner.new(index: Index) -> Scanner {
 }
 
 pub fn Scanner.add(edit self, title: Str) {
+  require @titles < Int.max_value()
+  claim never panics
+  claim terminates
   claim @added == old @added + [title] and @fonts() == (old self).fonts()
 
   if @index.coverage.best_for_all(@index.installed, title) is some(_font) {
     proof one_font_completes(@index, _font, title)
+    proof one_font_adds_nothing(@checker.gaps, @index, _font, title, @titles)
   } else if not @checker.check(@index, title, @titles) {
     @incomplete_titles += 1
     count_each(edit @completed_by, @checker.completing_fonts)
@@ -97,26 +104,32 @@ pub fn Scanner.add(edit self, title: Str) {
     count == (old @completed_by)[id] + Int(completes(@index.fonts, id, title))
   }
 
+  proof title_is_noted(old @checker.gaps, @checker.gaps, @index.fonts, @added, title)
   @titles += 1
   @added = proof_only(@added + [title])
 }
 
 // Adds one to the count of each font in the set.
 fn count_each(edit counts: [Int], fonts: [u64]) {
+  proved require every id: FontId {
+    if holds(fonts, id) { id < counts.size and counts[id] < Int.max_value() }
+  }
+
+  claim never panics
   claim every id, count in counts { count == (old counts)[id] + Int(holds(fonts, id)) }
 
   listed = font_sets.list(fonts)
   for done, font in listed {
     invariant every id, count in counts { count == (old counts)[id] + Int(listed[..done].has(id)) }
 
+    prove listed.has(font) and not listed[..done].has(font)
     counts[font] += 1
   }
 }
 
 // Goes through the clusters of the titles that no one font can draw, and tallies what's missing.
 type Checker {
-  missing_chars: Tally<Char>,
-  missing_combinations: Tally<Text>,
+  gaps: Gaps,
 
   // These two sets are kept from one title to the next, to save allocating them.
   cluster_fonts: List<u64>,
@@ -130,7 +143,10 @@ spec fn Checker.fits(self, index: Index) -> Bool {
 // Returns whether the title is complete. If it isn't, this leaves the fonts that would complete it
 // in `completing_fonts`. `position` is the title's in the catalog.
 fn Checker.check(edit self, index: Index, title: Str, position: Int) -> Bool {
-  proved require @fits(index)
+  proved require @fits(index) and @gaps.are_at(position)
+  claim never panics
+  claim terminates
+  claim @gaps.follow(old @gaps, index.fonts, title, letter_count(title), position)
   claim @fits(index) and result == is_complete(index.fonts, title)
   claim result or every id: FontId {
     holds(@completing_fonts, id) == (id < index.fonts.size and completes(index.fonts, id, title))
@@ -148,16 +164,21 @@ fn Checker.check(edit self, index: Index, title: Str, position: Int) -> Bool {
         == (id < 64 * index.coverage.width and fills_gaps(index, id, title, done))
     }
 
+    invariant @gaps.are_at(position) and @gaps.follow(old @gaps, index.fonts, title, done, position)
     decreases title.size - start
 
     cluster = title[start..clusters.next_cut(title, start)]
     prove cluster.bytes == letter(title, done)
+    spec before = @gaps
     if not index.can_draw_with(edit @cluster_fonts, cluster) {
       has_gap = true
       font_sets.intersect(edit @completing_fonts, @cluster_fonts)
-      @note_undrawable(index, cluster, position)
+      @gaps.note_undrawable(index, cluster, position)
+    } else {
+      proof drawable_text_adds_nothing(@gaps, index.fonts, cluster, position)
     }
 
+    proof next_letter_is_noted(old @gaps, before, @gaps, index.fonts, title, done, position)
     start += cluster.size
     spec done += 1
   }
@@ -195,20 +216,66 @@ inline fn Index.can_draw_with(self, edit having: [u64], cluster: Str) -> Bool {
   font_sets.overlap(having, @installed)
 }
 
-fn Checker.note_undrawable(edit self, index: Index, cluster: Str, position: Int) {
-  var has_missing_char = false
+// What the titles so far are missing.
+type Gaps { chars: Tally<Char>, combinations: Tally<Text> }
+
+spec fn Gaps.are_of(self, fonts: [Font], titles: [Text]) -> Bool {
+  (every char: Char {
+    @chars.positions(char) == titles_with_char(fonts, titles, char)
+  })
+    and every text: Text {
+      @combinations.positions(text) == titles_with_combination(fonts, titles, text)
+    }
+}
+
+spec fn Gaps.are_at(self, position: Int) -> Bool {
+  0 <= position < Int.max_value() and @chars.is_at(position) and @combinations.is_at(position)
+}
+
+fn Gaps.note_undrawable(edit self, index: Index, cluster: Str, position: Int) {
+  proved require @are_at(position) and not is_drawable(index.fonts, cluster)
+  claim never panics
+  claim @are_at(position) and @add_to(old self, index.fonts, cluster, position)
+
+  var is_explained = false
+  spec var codes: [Int] = []
   for char in cluster.chars {
-    if font_sets.overlap(index.coverage.fonts_for(char), index.installed) { continue }
-    has_missing_char = true
-    @missing_chars.note(char, position)
+    invariant @are_at(position) and codes + utf8_chars(_rest) == utf8_chars(cluster)
+    invariant is_explained == any code in codes { is_missing(index.fonts, code) }
+    invariant every other: Char {
+      @chars.positions(other) == tally.with_title(
+        (old @chars).positions(other),
+        position,
+        codes.has(Int(other)) and is_missing(index.fonts, Int(other)),
+      )
+    }
+
+    spec codes = codes + [Int(char)]
+    if index.has_char(char) { continue }
+    is_explained = true
+    @chars.note(char, position)
   }
 
-  if not has_missing_char { @missing_combinations.note(cluster, position) }
+  prove codes == utf8_chars(cluster)
+  if not is_explained { @combinations.note(cluster, position) }
+}
+
+// Returns whether any of the app's fonts has `char`.
+inline fn Index.has_char(self, char: Char) -> Bool {
+  claim never panics
+  claim result == not is_missing(@fonts, Int(char))
+
+  having = @coverage.fonts_for(char)
+  proof char_is_missing(self, having, Int(char))
+  font_sets.overlap(having, @installed)
 }
 
 // Reports on the titles that have been added so far.
 pub fn Scanner.report(self) -> Report {
+  claim never panics
+  claim terminates
   claim result.has_right_counts(@fonts(), @added)
+  claim result.lists_what_is_missing(@fonts(), @added)
 
   var gains = List<Gain>()
   for font, titles in @completed_by {
@@ -225,8 +292,8 @@ pub fn Scanner.report(self) -> Report {
   Report {
     titles: @titles,
     incomplete_titles: @incomplete_titles,
-    missing_chars: @checker.missing_chars.worst_first(),
-    missing_combinations: @checker.missing_combinations.worst_first(),
+    missing_chars: @checker.gaps.chars.worst_first(),
+    missing_combinations: @checker.gaps.combinations.worst_first(),
     gains: gains.sorted_by(gain => (-gain.titles, gain.font)),
   }
 }

@@ -54,8 +54,116 @@ proof fn no_other_font_has(index: Index, id: Int, text: Str) {
 // This is why a scan can skip a title that one font can draw.
 proof fn one_font_completes(index: Index, id: FontId, title: Str) {
   require holds(index.installed, id) and index.coverage.has_all(id, title)
+  require title.size <= Size.max_items()
   claim is_complete(index.fonts, title)
 
   index_agrees(index, title)
   if title.size > 0 { can_draw_by_letters(index.fonts, id, title) }
+}
+
+// These are `earlier`'s tallies, once the first `count` letters of the title have been noted.
+spec fn Gaps.follow(
+  self,
+  earlier: Gaps,
+  fonts: [Font],
+  title: Str,
+  count: Int,
+  position: Int,
+) -> Bool {
+  0 <= count <= letter_count(title)
+    and (every char: Char {
+      @chars.positions(char) == tally.with_title(
+        earlier.chars.positions(char),
+        position,
+        has_missing_char(fonts, title.bytes[..cuts(title)[count]], char),
+      )
+    })
+    and every text: Text {
+      @combinations.positions(text) == tally.with_title(
+        earlier.combinations.positions(text),
+        position,
+        is_missing_combination(fonts, text)
+          and any at in 0..count { letter(title, at) == text.bytes },
+      )
+    }
+}
+
+// These are `earlier`'s tallies, once `cluster` has been noted.
+spec fn Gaps.add_to(self, earlier: Gaps, fonts: [Font], cluster: [u8], position: Int) -> Bool {
+  (every char: Char {
+    @chars.positions(char) == tally.with_title(
+      earlier.chars.positions(char),
+      position,
+      has_missing_char(fonts, cluster, char),
+    )
+  })
+    and every text: Text {
+      @combinations.positions(text) == tally.with_title(
+        earlier.combinations.positions(text),
+        position,
+        text.bytes == cluster and is_missing_combination(fonts, cluster),
+      )
+    }
+}
+
+proof fn next_letter_is_noted(
+  first: Gaps,
+  before: Gaps,
+  after: Gaps,
+  fonts: [Font],
+  title: Str,
+  count: Int,
+  position: Int,
+) {
+  require before.follow(first, fonts, title, count, position) and count < letter_count(title)
+  require after.add_to(before, fonts, letter(title, count), position)
+  claim after.follow(first, fonts, title, count + 1, position)
+
+  utf8_chars_join(title[..cuts(title)[count]], letter(title, count))
+  prove title.bytes[..cuts(title)[count + 1]]
+    == title.bytes[..cuts(title)[count]] + letter(title, count)
+  prove every char: Char {
+    has_missing_char(fonts, title.bytes[..cuts(title)[count + 1]], char)
+      == (has_missing_char(fonts, title.bytes[..cuts(title)[count]], char)
+        or has_missing_char(fonts, letter(title, count), char))
+  }
+}
+
+proof fn drawable_text_adds_nothing(gaps: Gaps, fonts: [Font], text: [u8], position: Int) {
+  require is_drawable(fonts, text)
+  claim gaps.add_to(gaps, fonts, text, position)
+}
+
+proof fn one_font_adds_nothing(gaps: Gaps, index: Index, id: FontId, title: Str, position: Int) {
+  require holds(index.installed, id) and index.coverage.has_all(id, title)
+  require title.size <= Size.max_items()
+  claim gaps.follow(gaps, index.fonts, title, letter_count(title), position)
+
+  index_agrees(index, title)
+  one_font_completes(index, id, title)
+  prove every char: Char { not has_missing_char(index.fonts, title, char) }
+  prove title.bytes[..cuts(title)[letter_count(title)]] == title.bytes
+}
+
+proof fn title_is_noted(before: Gaps, after: Gaps, fonts: [Font], titles: [Text], title: Str) {
+  require before.are_of(fonts, titles)
+    and after.follow(before, fonts, title, letter_count(title), titles.size)
+  claim after.are_of(fonts, titles + [title])
+
+  prove title.bytes[..cuts(title)[letter_count(title)]] == title.bytes
+  prove (titles + [title])[..titles.size] == titles
+  prove every char: Char {
+    after.chars.positions(char) == titles_with_char(fonts, titles + [title], char)
+  }
+}
+
+proof fn char_is_missing(index: Index, set: [u64], code: Int) {
+  require 0 <= code <= ranges.last_code_point
+    and stretches.is_set_for(set, index.coverage.fonts, code)
+  claim is_missing(index.fonts, code)
+    == not any id: FontId { holds(set, id) and holds(index.installed, id) }
+
+  prove every id, font in index.fonts {
+    (holds(set, id) and holds(index.installed, id)) == (not font.is_optional and font.has(code))
+  }
 }
