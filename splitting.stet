@@ -20,6 +20,9 @@ pub fn Index.split(self, title: Str) -> List<Run> {
   claim joined(result) == title.bytes
   claim is_best_split(result, @fonts, title)
 
+  // A title has an undrawable run just if a scan would count it as incomplete.
+  claim result.any(run => run.font is none) == not is_complete(@fonts, title)
+
   // The shortcut never changes the answer.
   claim if @split_by_cluster(title) returns long_way { result == long_way }
 
@@ -36,6 +39,7 @@ pub fn Index.split(self, title: Str) -> List<Run> {
   claim every run in result { run.start == 0 or not clusters.is_mark_at(title, run.start) }
 
   runs = @split_in_one_font(title) else @split_by_cluster(title)
+  proof gaps_are_undrawable_letters(runs, @fonts, title)
   prove every other: List<Run> {
     if is_best_split(other, @fonts, title) { runs == other }
   } by {

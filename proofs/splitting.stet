@@ -184,3 +184,27 @@ proof fn run_is_no_shorter(runs: [Run], other: [Run], title: Str, at: Int) {
     font_inside_run(other, title, title.size, at, runs[at].end())
   }
 }
+
+// A letter has no font just if it's in a run that has none.
+proof fn gaps_are_undrawable_letters(runs: [Run], fonts: [Font], title: Str) {
+  require is_best_split(runs, fonts, title)
+  claim runs.any(run => run.font is none) == not is_complete(fonts, title)
+
+  if runs.find_where(run => run.font is none) is some(at) {
+    font_inside_run(runs, title, title.size, at, runs[at].start)
+    first = cuts(title).find_where(cut => cut == runs[at].start) else 0
+    prove first < letter_count(title) and plan_of(runs, title)[first] is none
+  } else {
+    prove every at in 0..letter_count(title) { plan_of(runs, title)[at] is not none } by {
+      no_gap_at(runs, cuts(title)[at])
+    }
+  }
+}
+
+proof fn no_gap_at(runs: [Run], offset: Int) {
+  require runs.size > 0 and runs[0].start <= offset and every run in runs { run.font is not none }
+  claim font_at(runs, offset) is not none
+  decreases runs.size
+
+  if runs.size > 1 { no_gap_at(runs[..runs.size - 1], offset) }
+}
