@@ -7,6 +7,9 @@
 
 pub module
 
+// Titles come from outside, so every guard in the package has to be proved.
+must only panic explicitly
+
 part proofs/scanning, proofs/splitting, rules, scanning, splitting
 
 import unicode
@@ -53,11 +56,18 @@ spec fn is_credited(credited: [Range], font: Font) -> Bool {
 
 // Joiners, variation selectors, direction marks and the like. A renderer needs no glyph for these,
 // and many fonts list none, so the index credits them to every font.
-const invisible_ranges: List<Range> = ranges_with("Default_Ignorable_Code_Point")
+const invisible_ranges: List<Range> =
+  ranges_with("Default_Ignorable_Code_Point") else panic("Unicode has no such property")
 
-fn ranges_with(property: Str) -> List<Range> {
-  ends = unicode.property_ranges(property) else panic("Unicode has no such property")
-  ends.chunks(2).map(pair => Range { first: pair[0], last: pair[1] })
+fn ranges_with(property: Str) -> List<Range>? {
+  ends = try unicode.property_ranges(property)
+  var found = List<Range>()
+  for pair in ends.chunks(2) {
+    [first, last] = pair else return none
+    found.push(Range(first, last) catch _ { return none })
+  }
+
+  found
 }
 
 // Takes the fonts in the designers' order of preference, with their favorite first.
@@ -111,4 +121,8 @@ pub fn Index.fonts_for(self, char: Char) -> List<FontId> {
   font_sets.list(@coverage.fonts_for(char))
 }
 
-pub fn Index.footprint(self) -> Footprint { @coverage.footprint() }
+pub fn Index.footprint(self) -> Footprint {
+  claim never panics
+
+  @coverage.footprint()
+}

@@ -47,7 +47,7 @@ pub fn Index.scan(self, titles: [Str]) -> Report {
   for done, title in titles {
     invariant scanner.fonts() == @fonts and scanner.added == titles[..done]
 
-    scanner.add(title)
+    scanner.count(title)
   }
 
   scanner.report()
@@ -87,7 +87,19 @@ pub fn Scanner.new(index: Index) -> Scanner {
 }
 
 pub fn Scanner.add(edit self, title: Str) {
-  require @titles < Int.max_value()
+  claim never panics except [too_many_titles]
+  claim terminates
+  claim @added == old @added + [title] and @fonts() == (old self).fonts()
+
+  if @titles == Int.max_value() { too_many_titles() }
+  @count(title)
+}
+
+// At a billion titles a second, this takes three centuries.
+fn too_many_titles() -> never { panic("a Scanner can't count more than 2^63 - 1 titles") }
+
+fn Scanner.count(edit self, title: Str) {
+  proved require @titles < Int.max_value()
   claim never panics
   claim terminates
   claim @added == old @added + [title] and @fonts() == (old self).fonts()

@@ -24,6 +24,7 @@ InvalidRange is Shown {
 
 // Makes a range from numbers that haven't been checked, such as those in a font file.
 pub fn Range.new(first: Int, last: Int) -> Range fails InvalidRange {
+  claim never panics
   claim succeeds == (0 <= first <= last <= 0x10_ffff)
   claim if succeeds { result.first == first and result.last == last }
 
@@ -37,6 +38,9 @@ pub fn Range.new(first: Int, last: Int) -> Range fails InvalidRange {
 // Reads ranges as fontconfig prints them: in hexadecimal, with whitespace between them, as in
 // "20-7e a0-17f 20ac".
 pub fn Range.parse_all(text: Str) -> List<Range> fails InvalidRange {
+  claim never panics
+  claim terminates
+
   text.words().map(word => parse_range(word) else fail InvalidRange { written: word })
 }
 
