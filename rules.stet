@@ -92,12 +92,11 @@ pub spec fn joined(runs: [Run]) -> [u8] {
   joined(runs[..runs.size - 1]) + last.text.bytes
 }
 
-// Each of the title's letters can be drawn. Only a proof can make a title that's over this size.
+// Each of the title's letters can be drawn.
 pub spec fn is_complete(fonts: [Font], title: Str) -> Bool {
   opaque
 
-  title.size <= Size.max_items()
-    and every at in 0..letter_count(title) { is_drawable(fonts, letter(title, at)) }
+  every at in 0..letter_count(title) { is_drawable(fonts, letter(title, at)) }
 }
 
 // The same fonts, once the app has added the one with this id.
@@ -155,7 +154,7 @@ pub spec fn is_missing_combination(fonts: [Font], text: [u8]) -> Bool {
 }
 
 pub spec fn has_letter(title: Str, text: [u8]) -> Bool {
-  title.size <= Size.max_items() and any at in 0..letter_count(title) { letter(title, at) == text }
+  any at in 0..letter_count(title) { letter(title, at) == text }
 }
 
 // The positions of the titles in which `char` is a missing character.

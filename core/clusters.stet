@@ -9,7 +9,8 @@ import unicode
 
 // A combining mark, such as an accent, is at this offset.
 pub spec fn is_mark_at(text: Str, at: Int) -> Bool {
-  text.bytes.decode_char(at) is some((char, _))
+  text.size <= Size.max_items()
+    and text.bytes.decode_char(at) is some((char, _))
     and unicode.category(char) is :nonspacing_mark | :spacing_mark | :enclosing_mark
 }
 
@@ -55,12 +56,13 @@ pub spec fn cuts(text: Str) -> [Int] {
   // No mark is ever cut off from what's before it.
   claim every at in 1..result.size { not is_mark_at(text, result[at]) }
 
-  cuts_from(text, 0)
+  // Only a proof can make a text that's too long for the Unicode library.
+  if text.size <= Size.max_items() { cuts_from(text, 0) } else { [0, text.size] }
 }
 
 // Returns where the cluster that begins at `start` ends.
 pub fn next_cut(text: Str, start: Size) -> Size {
-  proved require start < text.size and text.is_boundary(start)
+  require start < text.size and text.is_boundary(start)
   claim never panics
   claim terminates
   claim start < result <= text.size and text.is_boundary(result)

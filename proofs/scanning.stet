@@ -38,13 +38,14 @@ proof fn filling_gaps_completes(index: Index, id: Int, title: Str) {
     prove every at in 0..letter_count(title) {
       not index.coverage.has_all(id, letter(title, at))
     } by {
-      no_other_font_has(index, id, title[cuts(title)[at]..cuts(title)[at + 1]])
+      part_is_utf8(title, cuts(title)[at], cuts(title)[at + 1])
+      no_other_font_has(index, id, letter(title, at))
     }
   }
 }
 
-proof fn no_other_font_has(index: Index, id: Int, text: Str) {
-  require id >= index.fonts.size and text.size > 0
+proof fn no_other_font_has(index: Index, id: Int, text: [u8]) {
+  require id >= index.fonts.size and is_utf8(text) and text.size > 0
   claim not index.coverage.has_all(id, text)
 
   prove utf8_chars(text).size > 0 by { utf8_chars_size(text) }
@@ -54,7 +55,6 @@ proof fn no_other_font_has(index: Index, id: Int, text: Str) {
 // This is why a scan can skip a title that one font can draw.
 proof fn one_font_completes(index: Index, id: FontId, title: Str) {
   require holds(index.installed, id) and index.coverage.has_all(id, title)
-  require title.size <= Size.max_items()
   claim is_complete(index.fonts, title)
 
   index_agrees(index, title)
@@ -119,7 +119,8 @@ proof fn next_letter_is_noted(
   require after.add_to(before, fonts, letter(title, count), position)
   claim after.follow(first, fonts, title, count + 1, position)
 
-  utf8_chars_join(title[..cuts(title)[count]], letter(title, count))
+  utf8_chars_cut(title, cuts(title)[count])
+  utf8_chars_join(title.bytes[..cuts(title)[count]], letter(title, count))
   prove title.bytes[..cuts(title)[count + 1]]
     == title.bytes[..cuts(title)[count]] + letter(title, count)
   prove every char: Char {
@@ -136,7 +137,6 @@ proof fn drawable_text_adds_nothing(gaps: Gaps, fonts: [Font], text: [u8], posit
 
 proof fn one_font_adds_nothing(gaps: Gaps, index: Index, id: FontId, title: Str, position: Int) {
   require holds(index.installed, id) and index.coverage.has_all(id, title)
-  require title.size <= Size.max_items()
   claim gaps.follow(gaps, index.fonts, title, letter_count(title), position)
 
   index_agrees(index, title)

@@ -33,8 +33,17 @@ proof fn has_all_of_parts(font: Font, title: Str, start: Int, middle: Int, end: 
   claim font.has_all(title.bytes[start..end])
     == (font.has_all(title.bytes[start..middle]) and font.has_all(title.bytes[middle..end]))
 
-  utf8_chars_join(title[start..middle], title.bytes[middle..end])
+  part_is_utf8(title, start, middle)
+  utf8_chars_join(title.bytes[start..middle], title.bytes[middle..end])
   prove title.bytes[start..end] == title.bytes[start..middle] + title.bytes[middle..end]
+}
+
+proof fn part_is_utf8(title: Str, start: Int, end: Int) {
+  require 0 <= start <= end <= title.size and title.is_boundary(start) and title.is_boundary(end)
+  claim is_utf8(title.bytes[start..end])
+
+  utf8_chars_cut(title, end)
+  utf8_chars_cut(title.bytes[..end], start)
 }
 
 proof fn can_draw_by_letters(fonts: [Font], id: Int, title: Str) {
