@@ -33,3 +33,29 @@ test "the clusters join to make the text" (text: Text) {
   expect cut(text).join("") == text
   expect not cut(text).has("")
 }
+
+// Goes through the whole text once, where `next_cut` begins again at each grapheme.
+fn cut_in_one_pass(text: Str) -> List<Text> {
+  var clusters = List<Text>()
+  for grapheme in unicode.graphemes(text) {
+    is_mark = unicode.category(grapheme.char_list()[0]).label.starts_with("M")
+    if is_mark and not clusters.is_empty() {
+      clusters[clusters.size - 1].add(grapheme)
+    } else {
+      clusters.push(grapheme)
+    }
+  }
+
+  clusters
+}
+
+// There's one of each kind of character that Unicode's rules for graphemes tell apart.
+const kinds_of_char = "a\r\n\t\u{301}\u{903}\u{102c}\u{600}\u{200d}🎤\u{1f1ef}\u{1100}\u{1161}\u{11a8}가각\u{915}\u{94d}"
+
+test "every text of up to four kinds of character is cut as it is in one pass" {
+  var texts: List<Text> = [""]
+  for _ in 0..4 {
+    texts = texts.flat_map(text => kinds_of_char.char_list().map(char => "{text}{char}"))
+    for text in texts { expect cut(text) == cut_in_one_pass(text) }
+  }
+}

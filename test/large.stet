@@ -19,6 +19,33 @@ fn check_long_titles(index: Index) {
   check(flags.map(run => run.font) == [none, some(0)], "a million undrawable flags")
 }
 
+// Each of these repeats something that Unicode's rules for graphemes look back over, or that's
+// joined to the letter before it. The fonts have none of them.
+fn check_long_chains(index: Index) {
+  for link in [
+    "🎤\u{200d}",
+    "\u{915}\u{94d}",
+    "\u{102c}",
+    "\u{600}",
+    "\u{1100}",
+    "\u{1f1ef}",
+    "\r\n",
+  ] {
+    title = link.repeat(million)
+    label = "a million of U+{Int(link.char_list()[0]).hex(4)}"
+    check(
+      index.split(title).map(run => (run.text.size, run.font)) == [(title.size, none)],
+      "{label}, split",
+    )
+    report = index.scan([title])
+    check(
+      report.missing_chars.all(missing => missing.titles == 1)
+        and report.best_gain() == Gain { font: 2, titles: 1 },
+      "{label}, scanned",
+    )
+  }
+}
+
 fn check_every_character(index: Index) {
   var scanner = Scanner(index)
   for code in 0..=0x10_ffff {
@@ -56,6 +83,7 @@ fn main() {
   ])
 
   check_long_titles(index)
+  check_long_chains(index)
   check_every_character(index)
   check_many_fonts()
 }

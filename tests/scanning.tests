@@ -75,3 +75,11 @@ test "adding a font mends as many split titles as the scan promised" (seed: u64)
     expect count_with_gaps(added, titles) == report.incomplete_titles - gain.titles
   }
 }
+
+// The model's time grows with the square of the number of fonts.
+type FewFonts = List<Font> where it.size <= 8
+type FewTitles = List<Text> where it.size <= 8 and it.all(title => title.size <= 100)
+
+test "any titles in any fonts get the model's report" (fonts: FewFonts, titles: FewTitles) {
+  expect Index(fonts).scan(titles) == model.report(fonts, titles)
+}
