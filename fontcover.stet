@@ -84,11 +84,6 @@ pub fn Index.new(fonts: [Font]) -> Index {
   merged = Coverage(fonts.map(font => font.ranges + invisible_ranges))
   var installed = font_sets.empty(merged.width)
   for id, font in fonts {
-    invariant installed.size == merged.width
-    invariant every other: FontId {
-      holds(installed, other) == (other < id and not fonts[other].is_optional)
-    }
-
     if not font.is_optional { font_sets.add(edit installed, id) }
   }
 

@@ -14,7 +14,6 @@ pub fn scan_keeps_its_promise(fonts: [Font], titles: [Str], rank: Size) -> Bool 
   gain = report.gains.get(rank) else return true
   var added = copy fonts
   added[gain.font].is_optional = false
-  prove added == with_added(fonts, gain.font)
   proof gain_is_the_difference(fonts, gain.font, titles)
   count_with_gaps(Index(added), titles) == report.incomplete_titles - gain.titles
 }
@@ -23,9 +22,7 @@ fn count_with_gaps(index: Index, titles: [Str]) -> Int {
   claim result == count_incomplete(index.fonts, titles)
 
   var count = 0
-  for done, title in titles {
-    invariant count == count_incomplete(index.fonts, titles[..done])
-
+  for title in titles {
     if index.split(title).any(run => run.font is none) { count += 1 }
   }
 
@@ -39,16 +36,5 @@ proof fn gain_is_the_difference(fonts: [Font], id: Int, titles: [Text]) {
 
   prove every title in titles {
     if is_complete(fonts, title) { is_complete(with_added(fonts, id), title) }
-  } by {
-    adding_a_font_spoils_nothing(fonts, id, title)
-  }
-}
-
-proof fn adding_a_font_spoils_nothing(fonts: [Font], id: Int, title: Str) {
-  require 0 <= id < fonts.size and is_complete(fonts, title)
-  claim is_complete(with_added(fonts, id), title)
-
-  prove every text: List<u8> {
-    if fontcover.is_drawable(fonts, text) { fontcover.is_drawable(with_added(fonts, id), text) }
   }
 }

@@ -106,14 +106,9 @@ fn Scanner.count(edit self, title: Str) {
 
   if @index.coverage.best_for_all(@index.installed, title) is some(_font) {
     proof one_font_completes(@index, _font, title)
-    proof one_font_adds_nothing(@checker.gaps, @index, _font, title, @titles)
   } else if not @checker.check(@index, title, @titles) {
     @incomplete_titles += 1
     count_each(edit @completed_by, @checker.completing_fonts)
-  }
-
-  prove every id, count in @completed_by {
-    count == (old @completed_by)[id] + Int(completes(@index.fonts, id, title))
   }
 
   proof title_is_noted(old @checker.gaps, @checker.gaps, @index.fonts, @added, title)
@@ -134,7 +129,6 @@ fn count_each(edit counts: [Int], fonts: [u64]) {
   for done, font in listed {
     invariant every id, count in counts { count == (old counts)[id] + Int(listed[..done].has(id)) }
 
-    prove listed.has(font) and not listed[..done].has(font)
     counts[font] += 1
   }
 }
@@ -176,11 +170,9 @@ fn Checker.check(edit self, index: Index, title: Str, position: Int) -> Bool {
         == (id < 64 * index.coverage.width and fills_gaps(index, id, title, done))
     }
 
-    invariant @gaps.are_at(position) and @gaps.follow(old @gaps, index.fonts, title, done, position)
     decreases title.size - start
 
     cluster = title[start..clusters.next_cut(title, start)]
-    prove cluster.bytes == letter(title, done)
     spec before = @gaps
     if not index.can_draw_with(edit @cluster_fonts, cluster) {
       has_gap = true
@@ -195,13 +187,7 @@ fn Checker.check(edit self, index: Index, title: Str, position: Int) -> Bool {
     spec done += 1
   }
 
-  prove has_gap == not is_complete(index.fonts, title)
-  prove if has_gap {
-    every id: FontId {
-      fills_gaps(index, id, title, done)
-        == (id < index.fonts.size and completes(index.fonts, id, title))
-    }
-  } by {
+  proof if has_gap {
     prove every id: FontId {
       fills_gaps(index, id, title, done)
         == (id < index.fonts.size and completes(index.fonts, id, title))
@@ -249,11 +235,11 @@ fn Gaps.note_undrawable(edit self, index: Index, cluster: Str, position: Int) {
   claim never panics
   claim @are_at(position) and @add_to(old self, index.fonts, cluster, position)
 
-  var is_explained = false
+  var lacks_a_char = false
   spec var codes: [Int] = []
   for char in cluster.chars {
     invariant @are_at(position) and codes + utf8_chars(_rest) == utf8_chars(cluster)
-    invariant is_explained == any code in codes { is_missing(index.fonts, code) }
+    invariant lacks_a_char == any code in codes { is_missing(index.fonts, code) }
     invariant every other: Char {
       @chars.positions(other) == tally.with_title(
         (old @chars).positions(other),
@@ -264,12 +250,11 @@ fn Gaps.note_undrawable(edit self, index: Index, cluster: Str, position: Int) {
 
     spec codes = codes + [Int(char)]
     if index.has_char(char) { continue }
-    is_explained = true
+    lacks_a_char = true
     @chars.note(char, position)
   }
 
-  prove codes == utf8_chars(cluster)
-  if not is_explained { @combinations.note(cluster, position) }
+  if not lacks_a_char { @combinations.note(cluster, position) }
 }
 
 // Returns whether any of the app's fonts has `char`.
@@ -277,9 +262,7 @@ inline fn Index.has_char(self, char: Char) -> Bool {
   claim never panics
   claim result == not is_missing(@fonts, Int(char))
 
-  having = @coverage.fonts_for(char)
-  proof char_is_missing(self, having, Int(char))
-  font_sets.overlap(having, @installed)
+  font_sets.overlap(@coverage.fonts_for(char), @installed)
 }
 
 // Reports on the titles that have been added so far.

@@ -26,7 +26,7 @@ pub fn Index.split(self, title: Str) -> List<Run> {
   // The shortcut never changes the answer.
   claim if @split_by_cluster(title) returns long_way { result == long_way }
 
-  // Nobody sees a box for a missing glyph, unless no font of the app's could have drawn that text.
+  // No run gets a font that would show a box for a missing glyph, or goes without if one would do.
   claim every run in result {
     if run.font is some(id) {
       can_draw(@fonts, id, run.text)
@@ -70,7 +70,6 @@ inline fn Index.split_in_one_font(self, title: Str) -> List<Run>? {
   if title.is_empty() { return some([]) }
   font = try @coverage.best_for_all(@installed, title)
   runs: List<Run> = [Run { text: title, start: 0, font }]
-  proof index_agrees(self, title)
   proof one_font_is_best(@fonts, title, plan_of(runs, title), font)
   runs
 }
@@ -92,7 +91,6 @@ fn Index.split_by_cluster(self, title: Str) -> List<Run> {
   spec var sets: [List<u64>] = []
   while start < title.size {
     invariant ends.size <= letter_count(title) and start == cuts(title)[ends.size]
-    invariant every at, end in ends { end == cuts(title)[at + 1] }
     invariant sets.size == ends.size and options == sets.flat_map(set => set)
     invariant every at, set in sets {
       set.size == width and are_options(set, @fonts, letter(title, at))
@@ -101,7 +99,6 @@ fn Index.split_by_cluster(self, title: Str) -> List<Run> {
     decreases title.size - start
 
     end = clusters.next_cut(title, start)
-    prove title.bytes[start..end] == letter(title, ends.size)
     spec known = options.size
     @push_options(edit options, title[start..end])
     spec sets = sets + [options[known..]]
@@ -130,9 +127,7 @@ inline fn Index.push_options(self, edit options: List<u64>, cluster: Str) {
 
   known = options.size
   options.extend(@installed)
-  prove options[known..] == @installed
   @coverage.narrow(edit options[known..], cluster)
-  proof index_agrees(self, cluster)
 }
 
 // Takes where each letter of the title ends and its font, and joins neighbors that have the same

@@ -139,18 +139,10 @@ fn Coverage.search(self, char: Char) -> SetId {
   page = Int(char) / page_size
   offset = Int(char) % page_size
   start = Int(@page_starts[page])
-  prove start <= @page_starts[page + 1] <= @boundaries.size by {
-    if start > 0 { prove @merged.stretches[start - 1].first < page * page_size }
-  }
-
   in_page = @boundaries[start..@page_starts[page + 1]]
-  prove every at, boundary in in_page {
-    @merged.stretches[start + at].first == page * page_size + boundary.offset()
-  }
 
   // If none of this page's boundaries has been passed, the stretch began in an earlier page.
   passed = in_page.partition_point(boundary => boundary.offset() <= offset)
-  prove is_in_stretch(@merged.stretches, start + passed - 1, Int(char))
   @boundaries[start + passed - 1].set_id()
 }
 
@@ -204,17 +196,7 @@ pub fn Coverage.best_for_all(self, fonts: [u64], text: Str) -> Size? {
   // Going one word at a time keeps the intersection in a register, and the first usually settles
   // it.
   for at, word in fonts {
-    invariant every font: Size {
-      if font < 64 * at { not (holds(fonts, font) and @has_all(font, text)) }
-    }
-
     left = @narrow_word(at, word, text)
-    prove every font: Size {
-      if font / 64 == at {
-        has_bit(left, font % 64) == (holds(fonts, font) and @has_all(font, text))
-      }
-    }
-
     if left != 0 { return font_sets.first_in_word(at, left) }
   }
 
@@ -256,15 +238,7 @@ inline fn Coverage.word_for(self, char: Char, at: Size) -> u64 {
     }
   }
 
-  id = @set_id(char)
-  prove font_sets.nth(@sets, @width, id) == @merged.sets[id]
-  word = @sets[Int(id) * @width + at]
-  prove word == @merged.sets[id][at]
-  prove every font: Size {
-    if font / 64 == at { has_bit(word, font % 64) == holds(@merged.sets[id], font) }
-  }
-
-  word
+  @sets[Int(@set_id(char)) * @width + at]
 }
 
 // How large an index's tables are.

@@ -76,7 +76,6 @@ pub fn remove(edit fonts: [u64], font: Size) {
 pub fn is_empty(fonts: [u64]) -> Bool {
   claim result == every font: Size { not holds(fonts, font) }
 
-  proof if fonts.find_where(word => word != 0) is some(at) { lowest_font(fonts, at, fonts[at]) }
   fonts.all(word => word == 0)
 }
 
@@ -89,11 +88,7 @@ pub fn overlap(fonts: [u64], other: [u64]) -> Bool {
       if font < 64 * at { not (holds(fonts, font) and holds(other, font)) }
     }
 
-    if (fonts[at] & word) != 0 {
-      proof lowest_font(fonts, at, fonts[at] & word)
-      proof lowest_font(other, at, fonts[at] & word)
-      return true
-    }
+    if (fonts[at] & word) != 0 { return true }
   }
 
   false
@@ -135,9 +130,6 @@ pub fn list(fonts: [u64]) -> List<Size> {
 
   var members = List<Size>()
   for at, word in fonts {
-    invariant is_rising(members)
-    invariant every font: Size { members.has(font) == (holds(fonts, font) and font < 64 * at) }
-
     var rest = word
     spec var passed = 0
     while rest != 0 {
@@ -150,10 +142,8 @@ pub fn list(fonts: [u64]) -> List<Size> {
       decreases rest
 
       next = first_in_word(at, rest)
-      prove every member in members { member < next }
       members.push(next)
       spec passed = next % 64 + 1
-      proof lowest_bit_is_cleared(rest)
       rest &= rest - 1
     }
   }
@@ -173,20 +163,5 @@ pub proof fn joined_sets(sets: [List<u64>], width: Int) {
   claim sets.flat_map(set => set).size == sets.size * width
   claim every n, set in sets { nth(sets.flat_map(each => each), width, n) == set }
 
-  if sets.last() is some(last) {
-    joined_sets(sets[..sets.size - 1], width)
-    prove sets.flat_map(set => set) == sets[..sets.size - 1].flat_map(set => set) + last
-  }
-}
-
-proof fn lowest_bit_is_cleared(word: u64) {
-  require word != 0
-  claim every bit in 0..64 {
-    has_bit(word & u64(word - 1), bit) == (has_bit(word, bit) and bit != word.trailing_zeros())
-  }
-}
-
-proof fn lowest_font(fonts: [u64], at: Int, part: u64) {
-  require 0 <= at < fonts.size and part != 0 and part & fonts[at] == part
-  claim holds(fonts, 64 * at + part.trailing_zeros())
+  if sets.last() is some(last) { joined_sets(sets[..sets.size - 1], width) }
 }

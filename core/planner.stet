@@ -61,21 +61,16 @@ pub fn choose_fonts(options: [u64], width: Width) -> List<Size?> {
   var chosen = List<Size?>.filled(starts.size, none), current: Choice? = none
   spec var held_before: [Size?] = [none]
   for piece, start in starts {
-    invariant chosen.size == starts.size and every at in piece..chosen.size { chosen[at] is none }
     invariant pieces.are_best_steps(chosen, held_before, piece)
     invariant held_before[piece] == current?.font and pieces.is_in_range(current?.font)
     invariant if current is some(held) { held.changes == pieces.least_cost(piece, held.font) }
 
-    prove pieces.is_best_start(piece, start)
     if start is some(best) {
       fonts = options_for(options, width, piece)
       choice = if current is some(held) and should_keep(held, best, fonts) { held } else { best }
       proof step_is_best(pieces, piece, current?.font, best, choice.font)
       chosen[piece] = choice.font
       current = choice
-    } else {
-      proof gap_is_free(pieces, piece, current?.font)
-      prove pieces.is_best_step(piece, current?.font, none)
     }
 
     spec held_before = held_before + [current?.font]
@@ -93,7 +88,6 @@ inline fn options_for(options: [u64], width: Width, piece: Size) -> [u64] {
     holds(result, font) == Pieces.of(options, width).allows(piece, font)
   }
 
-  prove (piece + 1) * width <= options.size
   options.chunk(piece, width)
 }
 
@@ -127,26 +121,17 @@ fn best_starts(options: [u64], width: Width) -> List<Choice?> {
     }
 
     fonts = options_for(options, width, piece)
-    if font_sets.is_empty(fonts) {
-      prove pieces.is_undrawable(piece)
-      continue
-    }
+    if font_sets.is_empty(fonts) { continue }
 
     prove not pieces.is_undrawable(piece)
     font_sets.intersect(edit leaders, fonts)
     if font_sets.is_empty(leaders) {
       prove pieces.forces_change(piece)
       leaders.copy_from(fonts)
-      prove leaders == fonts
       changes += 1
-    } else {
-      prove not pieces.forces_change(piece)
     }
 
-    prove every font: Size { holds(leaders, font) == pieces.leads(piece, font) }
-    start = font_sets.most_preferred(leaders).map(font => Choice { font, changes })
-    prove pieces.is_best_start(piece, start)
-    starts[piece] = start
+    starts[piece] = font_sets.most_preferred(leaders).map(font => Choice { font, changes })
   }
 
   starts

@@ -81,10 +81,9 @@ pub fn merge(fonts: [List<Range>], width: Width) -> Merged {
   var code: CodePoint = 0
   spec var sets: [List<u64>] = []
   loop {
-    invariant sweep.is_valid(edges, fonts.size) and sweep.active.size == width
+    // The sweep has passed just the edges that are below `code`.
     invariant every at in 0..edges.size { (at < sweep.passed) == (edges[at].code < code) }
     invariant ids.size <= code and stretches.size <= code and numbers(ids, sets)
-    invariant every set in sets { set.size == width }
     invariant if stretches.is_empty() { code == 0 } else { stretches[0].first == 0 }
     invariant are_in_order(stretches) and every stretch in stretches { stretch.first < code }
     invariant name_right_sets(stretches, sets, fonts, code)
@@ -96,19 +95,15 @@ pub fn merge(fonts: [List<Range>], width: Width) -> Merged {
       active_is_right(sweep, edges, fonts, inside)
     }
 
-    spec earlier_sets = sets
-    spec earlier = stretches
     spec sets = if ids.has(sweep.active) { sets } else { sets + [sweep.active] }
     set_id = ids.get_or_insert(sweep.active, u32(ids.size))
     prove numbers(ids, sets)
     prove set_id < sets.size and sets[set_id] == sweep.active
-    prove name_right_sets(stretches, sets, fonts, code)
     if stretches.last()?.set_id != set_id { stretches.push(Stretch { first: code, set_id }) }
     prove name_right_sets(stretches, sets, fonts, end)
     code = edges.get(sweep.passed)?.code else break
   }
 
-  prove ids.keys() == sets
   Merged { stretches, sets: ids.keys() }
 }
 
@@ -146,13 +141,7 @@ fn Sweep.pass(edit self, edges: [Edge], code: CodePoint) {
 
   while edges.get(@passed) is some(edge) and edge.code == code {
     invariant @is_valid(edges, old @depths.size) and @active.size == old @active.size
-    invariant @passed >= old @passed and every at in 0..@passed { edges[at].code <= code }
     decreases edges.size - @passed
-
-    prove every font in 0..@depths.size {
-      total_step(edges[..@passed + 1], font)
-        == total_step(edges[..@passed], font) + if edge.font == font { edge.step } else { 0 }
-    }
 
     @depths[edge.font] += edge.step
     if @depths[edge.font] > 0 {
@@ -199,24 +188,11 @@ fn sorted_edges(fonts: [List<Range>]) -> List<Edge> {
   var edges = List<Edge>()
   for font, covered in fonts {
     invariant every edge in edges { edge.font < font }
-    invariant every other in 0..fonts.size {
-      every code in 0..=last_code_point {
-        depth_at(edges, other, code)
-          == if other < font { count_with(fonts[other], code) } else { 0 }
-      }
-    }
 
     push_edges(edit edges, font, covered)
   }
 
-  spec unsorted = edges
   edges.sort_by_int(edge => edge.code)
-  prove every font in 0..fonts.size {
-    every code in 0..=last_code_point {
-      depth_at(edges, font, code) == depth_at(unsorted, font, code)
-    }
-  }
-
   edges
 }
 
@@ -233,20 +209,7 @@ fn push_edges(edit edges: List<Edge>, font: Size, covered: [Range]) {
     }
   }
 
-  for done, range in covered {
-    invariant edges.size >= old edges.size
-    invariant every at, edge in edges {
-      if at < old edges.size { edge == (old edges)[at] } else { edge.font == font }
-    }
-
-    invariant every other: Size {
-      every code in 0..=last_code_point {
-        depth_at(edges, other, code)
-          == depth_at(old edges, other, code)
-            + if other == font { count_with(covered[..done], code) } else { 0 }
-      }
-    }
-
+  for range in covered {
     edges.push(Edge { code: range.first, font, step: 1 })
     if range.last < last_code_point { edges.push(Edge { code: range.last + 1, font, step: -1 }) }
   }
@@ -260,7 +223,6 @@ proof fn active_is_right(sweep: Sweep, edges: [Edge], fonts: [List<Range>], code
 
   prove every font in 0..fonts.size { (sweep.depths[font] > 0) == has_code(fonts[font], code) } by {
     passed_edges_give_depth(edges, sweep.passed, font, code)
-    count_range(fonts[font], range => range.first <= code <= range.last)
   }
 }
 
@@ -268,7 +230,4 @@ proof fn passed_edges_give_depth(edges: [Edge], passed: Int, font: Int, code: In
   require 0 <= passed <= edges.size
   require every at in 0..edges.size { (at < passed) == (edges[at].code <= code) }
   claim depth_at(edges, font, code) == total_step(edges[..passed], font)
-
-  prove depth_at(edges[passed..], font, code) == 0
-  prove depth_at(edges[..passed], font, code) == total_step(edges[..passed], font)
 }

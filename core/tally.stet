@@ -34,7 +34,7 @@ spec data Positions { titles: List<Int> }
 
 pub type Tally<T: Key + Copy + Ordered + Owned> {
   seen: Map<T, Sightings>,
-  noted: ProofOnly<SpecMap<T, Positions>>,
+  noted: ProofOnly<SpecMap<T, Positions>>,  // Every title that each was noted in, for claims.
 }
   claim every what: T {
     positions = @noted.get(what)?.titles else []

@@ -13,11 +13,6 @@ proof fn added_font_draws(fonts: [Font], id: Int, text: [u8]) {
   require 0 <= id < fonts.size
   claim is_drawable(with_added(fonts, id), text)
     == (is_drawable(fonts, text) or fonts[id].has_all(text))
-
-  prove can_draw(with_added(fonts, id), id, text) == fonts[id].has_all(text)
-  prove every other in 0..fonts.size {
-    other == id or can_draw(with_added(fonts, id), other, text) == can_draw(fonts, other, text)
-  }
 }
 
 proof fn filling_gaps_completes(index: Index, id: Int, title: Str) {
@@ -39,17 +34,8 @@ proof fn filling_gaps_completes(index: Index, id: Int, title: Str) {
       not index.coverage.has_all(id, letter(title, at))
     } by {
       part_is_utf8(title, cuts(title)[at], cuts(title)[at + 1])
-      no_other_font_has(index, id, letter(title, at))
     }
   }
-}
-
-proof fn no_other_font_has(index: Index, id: Int, text: [u8]) {
-  require id >= index.fonts.size and is_utf8(text) and text.size > 0
-  claim not index.coverage.has_all(id, text)
-
-  prove utf8_chars(text).size > 0 by { utf8_chars_size(text) }
-  prove utf8_chars(text).has(utf8_chars(text)[0])
 }
 
 // This is why a scan can skip a title that one font can draw.
@@ -57,7 +43,6 @@ proof fn one_font_completes(index: Index, id: FontId, title: Str) {
   require holds(index.installed, id) and index.coverage.has_all(id, title)
   claim is_complete(index.fonts, title)
 
-  index_agrees(index, title)
   if title.size > 0 { can_draw_by_letters(index.fonts, id, title) }
 }
 
@@ -119,8 +104,6 @@ proof fn next_letter_is_noted(
   require after.add_to(before, fonts, letter(title, count), position)
   claim after.follow(first, fonts, title, count + 1, position)
 
-  utf8_chars_cut(title, cuts(title)[count])
-  utf8_chars_join(title.bytes[..cuts(title)[count]], letter(title, count))
   prove title.bytes[..cuts(title)[count + 1]]
     == title.bytes[..cuts(title)[count]] + letter(title, count)
   prove every char: Char {
@@ -135,35 +118,8 @@ proof fn drawable_text_adds_nothing(gaps: Gaps, fonts: [Font], text: [u8], posit
   claim gaps.add_to(gaps, fonts, text, position)
 }
 
-proof fn one_font_adds_nothing(gaps: Gaps, index: Index, id: FontId, title: Str, position: Int) {
-  require holds(index.installed, id) and index.coverage.has_all(id, title)
-  claim gaps.follow(gaps, index.fonts, title, letter_count(title), position)
-
-  index_agrees(index, title)
-  one_font_completes(index, id, title)
-  prove every char: Char { not has_missing_char(index.fonts, title, char) }
-  prove title.bytes[..cuts(title)[letter_count(title)]] == title.bytes
-}
-
 proof fn title_is_noted(before: Gaps, after: Gaps, fonts: [Font], titles: [Text], title: Str) {
   require before.are_of(fonts, titles)
     and after.follow(before, fonts, title, letter_count(title), titles.size)
   claim after.are_of(fonts, titles + [title])
-
-  prove title.bytes[..cuts(title)[letter_count(title)]] == title.bytes
-  prove (titles + [title])[..titles.size] == titles
-  prove every char: Char {
-    after.chars.positions(char) == titles_with_char(fonts, titles + [title], char)
-  }
-}
-
-proof fn char_is_missing(index: Index, set: [u64], code: Int) {
-  require 0 <= code <= ranges.last_code_point
-    and stretches.is_set_for(set, index.coverage.fonts, code)
-  claim is_missing(index.fonts, code)
-    == not any id: FontId { holds(set, id) and holds(index.installed, id) }
-
-  prove every id, font in index.fonts {
-    (holds(set, id) and holds(index.installed, id)) == (not font.is_optional and font.has(code))
-  }
 }

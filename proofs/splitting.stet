@@ -33,17 +33,12 @@ proof fn has_all_of_parts(font: Font, title: Str, start: Int, middle: Int, end: 
   claim font.has_all(title.bytes[start..end])
     == (font.has_all(title.bytes[start..middle]) and font.has_all(title.bytes[middle..end]))
 
-  part_is_utf8(title, start, middle)
   utf8_chars_join(title.bytes[start..middle], title.bytes[middle..end])
-  prove title.bytes[start..end] == title.bytes[start..middle] + title.bytes[middle..end]
 }
 
 proof fn part_is_utf8(title: Str, start: Int, end: Int) {
   require 0 <= start <= end <= title.size and title.is_boundary(start) and title.is_boundary(end)
   claim is_utf8(title.bytes[start..end])
-
-  utf8_chars_cut(title, end)
-  utf8_chars_cut(title.bytes[..end], start)
 }
 
 proof fn can_draw_by_letters(fonts: [Font], id: Int, title: Str) {
@@ -52,7 +47,6 @@ proof fn can_draw_by_letters(fonts: [Font], id: Int, title: Str) {
     == every at in 0..letter_count(title) { can_draw(fonts, id, letter(title, at)) }
 
   if 0 <= id < fonts.size { has_all_by_letters(fonts[id], title, 0, letter_count(title)) }
-  prove can_draw(fonts, id, letter(title, 0)) or not can_draw(fonts, id, title)
 }
 
 // If some font can draw the whole title, the best plan is the most preferred such font throughout.
@@ -70,10 +64,6 @@ proof fn one_font_is_best(fonts: [Font], title: Str, plan: [FontId?], best: Font
   prove every other: List<FontId?> {
     if is_plan(fonts, title, other) { plans.is_as_good(plan, other) }
   } by {
-    prove every at, font in other { font is not none } by {
-      prove can_draw(fonts, best, letter(title, at))
-    }
-
     if other[0] is some(rival) {
       plans.steady_plan(other, rival)
       can_draw_by_letters(fonts, rival, title)
@@ -103,10 +93,6 @@ proof fn best_for_pieces_is_best(
   prove every at in 0..pieces.count {
     pieces.is_undrawable(at) == not is_drawable(fonts, letter(title, at))
   }
-
-  prove every other: List<FontId?> {
-    if is_plan(fonts, title, other) { pieces.fits(other) }
-  }
 }
 
 // A byte that's inside a run has that run's font.
@@ -131,7 +117,6 @@ proof fn run_is_sound(runs: [Run], fonts: [Font], title: Str, at: Int) {
   }
 
   run = runs[at]
-  prove cuts(title).has(run.start) and cuts(title).has(run.end())
   from = cuts(title).find_where(cut => cut == run.start) else 0
   to = cuts(title).find_where(cut => cut == run.end()) else 0
   prove from < to and cuts(title)[from] == run.start and cuts(title)[to] == run.end()
@@ -153,9 +138,6 @@ proof fn best_split_is_unique(runs: [Run], other: [Run], fonts: [Font], title: S
   require is_best_split(runs, fonts, title) and is_best_split(other, fonts, title)
   claim runs == other
 
-  prove plans.is_as_good(plan_of(runs, title), plan_of(other, title))
-  prove plans.is_as_good(plan_of(other, title), plan_of(runs, title))
-
   plans.equal_plans_tie(plan_of(runs, title), plan_of(other, title))
   same_plan_gives_same_runs(runs, other, title, 0)
 }
@@ -167,12 +149,8 @@ proof fn same_plan_gives_same_runs(runs: [Run], other: [Run], title: Str, at: In
   claim runs == other
   decreases runs.size - at
 
-  if at > 0 { prove runs[at - 1] == other[at - 1] }
-  prove (at == runs.size) == (at == other.size)
   if at == runs.size { return }
   run_is_no_shorter(runs, other, title, at)
-  run_is_no_shorter(other, runs, title, at)
-  prove runs[at] == other[at]
   same_plan_gives_same_runs(runs, other, title, at + 1)
 }
 
@@ -201,8 +179,6 @@ proof fn gaps_are_undrawable_letters(runs: [Run], fonts: [Font], title: Str) {
 
   if runs.find_where(run => run.font is none) is some(at) {
     font_inside_run(runs, title, title.size, at, runs[at].start)
-    first = cuts(title).find_where(cut => cut == runs[at].start) else 0
-    prove first < letter_count(title) and plan_of(runs, title)[first] is none
   } else {
     prove every at in 0..letter_count(title) { plan_of(runs, title)[at] is not none } by {
       no_gap_at(runs, cuts(title)[at])

@@ -65,11 +65,6 @@ spec fn Pieces.are_best_steps(self, plan: [Size?], held: [Size?], end: Int) -> B
 
 spec fn Pieces.is_in_range(self, held: Size?) -> Bool { (held else 0) < 64 * @width }
 
-proof fn gap_is_free(pieces: Pieces, at: Int, held: Size?) {
-  require 0 <= at < pieces.count and pieces.is_undrawable(at) and pieces.is_in_range(held)
-  claim pieces.least_cost(at, held) == pieces.least_cost(at + 1, held)
-}
-
 // A font that can draw a piece needs one more change than the fewest, unless it leads.
 proof fn cost_after_piece(pieces: Pieces, at: Int, font: Size) {
   require 0 <= at < pieces.count and pieces.allows(at, font)
@@ -88,15 +83,6 @@ proof fn step_is_best(pieces: Pieces, at: Int, held: Size?, best: Choice, font: 
 
   claim pieces.is_best_step(at, held, font)
   claim pieces.allows(at, font) and pieces.least_cost(at + 1, font) == pieces.least_cost(at, font)
-
-  cost_after_piece(pieces, at, font)
-  prove every other: Size {
-    if pieces.allows(at, other) {
-      pieces.least_cost(at + 1, other) == pieces.least_cost(at, other)
-    }
-  } by {
-    cost_after_piece(pieces, at, other)
-  }
 }
 
 proof fn no_plan_costs_less(pieces: Pieces, plan: [Size?], at: Int, held: Size?) {
@@ -106,11 +92,9 @@ proof fn no_plan_costs_less(pieces: Pieces, plan: [Size?], at: Int, held: Size?)
 
   if at == pieces.count { return }
   no_plan_costs_less(pieces, plan, at + 1, plan[at] else held)
-  if plan[at] is some(font) {
-    cost_after_piece(pieces, at, font)
-  } else {
-    gap_is_free(pieces, at, held)
-  }
+
+  // Keeping the held font costs what was counted for it, and changing costs at least as much.
+  if plan[at] is some(font) { cost_after_piece(pieces, at, font) }
 }
 
 proof fn best_steps_win(pieces: Pieces, plan: [Size?], held: [Size?], other: [Size?], at: Int) {
@@ -127,7 +111,6 @@ proof fn best_steps_win(pieces: Pieces, plan: [Size?], held: [Size?], other: [Si
   prove pieces.is_best_step(at, held[at], plan[at])
   best_steps_win(pieces, plan, held, other, at + 1)
   no_plan_costs_less(pieces, other, at + 1, other[at] else held[at])
-  if plan[at] is none { gap_is_free(pieces, at, held[at]) }
 }
 
 proof fn best_steps_make_best_plan(pieces: Pieces, plan: [Size?], held: [Size?]) {
@@ -136,7 +119,6 @@ proof fn best_steps_make_best_plan(pieces: Pieces, plan: [Size?], held: [Size?])
     and pieces.are_best_steps(plan, held, plan.size)
   claim pieces.is_best(plan)
 
-  prove pieces.fits(plan)
   prove every other: List<Size?> {
     if pieces.fits(other) { plans.is_as_good(plan, other) }
   } by {
