@@ -5,6 +5,7 @@
 - **Is an undrawable letter a font change?** Here it isn't, since it has no font. The letters on its two sides count as neighbors, so they keep one font if they can.
 - **Can a font that has `é` draw `e` followed by a combining accent?** Here, only if it has those two characters, since not every renderer composes them. An app whose renderer does can pass its titles through `unicode.nfc` first.
 - **May a title be drawn in an optional font?** Here it may not. An optional font is one that the app could add, so only a catalog scan considers it.
+- **Is there a longest title?** Here there isn't, since the spec gives none. A split's memory grows with the title, so an app has to limit the size of one from outside.
 
 ## Rules that must always hold
 1. A letter and its attached marks share one font, or are reported as undrawable together.
@@ -14,6 +15,7 @@
 5. The runs joined together are exactly the original text.
 6. The index names exactly the fonts that can draw a character.
 7. If a scan says that a font would complete some number of titles, adding that font completes exactly that many.
+8. No title makes a split or a scan panic.
 
 ## Other rules
 - A "letter" is a Unicode grapheme with any marks that follow it. So a flag, a joined emoji and a Hangul syllable each stay in one font too.

@@ -56,19 +56,41 @@ bench/main.stet times a million made-up titles, of which 60% are ASCII and 10% m
 
 | Fonts | Ranges | Index | Build | Split all | Scan all |
 |-:|-:|-:|-:|-:|-:|
-| 12 | 27,000 | 44 KB | 3 ms | 0.33 s | 0.27 s |
-| 200 | 524,000 | 718 KB | 130 ms | 0.44 s | 0.37 s |
+| 12 | 27,000 | 44 KB | 1 ms | 0.18 s | 0.15 s |
+| 200 | 524,000 | 718 KB | 31 ms | 0.26 s | 0.22 s |
 
 ## What's proved and what's tested
-Proved, for every call that returns:
-- A title's runs, joined together, are exactly the title.
+These are proved for any fonts and any titles. rules.stet defines the words that the claims use, in terms of the fonts that you gave, and `stet prove --list-claims` prints the claims.
+
+**The index**
+- It lists exactly the fonts whose ranges have a character, in order of preference. Every font counts as having Unicode's invisible characters. Its boundaries, page directory, ASCII table and sets all agree with the ranges.
 - `Range(first, last)` accepts just the ranges that are in order and within Unicode.
 
-Only tested:
-- **Fewest changes, and ties by preference.** The choice is compared with trying every answer, for every title of up to five letters in three fonts. Whole splits are compared with a plain model, on random fonts and titles.
-- **A letter stays with its marks, in a font that has them all.** The same model checks this, and each of Unicode's marks is tried after a letter. The model and the package share Stet's Unicode library.
-- **The index names the right fonts.** It's compared with the ranges themselves, in one test for every character.
-- **A scan's counts are right.** They're compared with the model, and with adding each optional font and splitting the catalog again.
-- **Reading ranges from text,** and very large inputs: titles of two million letters, and 10,000 fonts.
+**A split**
+- The runs, joined together, are exactly the title. Each run's text is what the title has at its `start`. No run is empty, and neighbors never have the same font.
+- Every run begins with a whole letter, so a letter and its marks share a font or are undrawable together. No run after the first begins with a mark.
+- A run's font isn't optional, and has every character of the run. A letter is undrawable just if no such font has all of it.
+- No other choice of fonts for the letters has fewer changes. Of those that have as few, this one has the more preferred font at the first letter where they differ.
+- These rules allow only one answer, so the shortcut for a title that fits one font gives the same runs as the long way.
 
-Indexes and arithmetic that the compiler can't prove safe are checked at run time.
+**A scan,** by `index.scan` or a `Scanner`
+- It counts as incomplete just the titles whose split has an undrawable run.
+- It lists each optional font once, with the greatest gain first and ties by preference, and `best_gain` gives the best of them if that completes any title.
+- Adding a font completes exactly as many titles as its gain says. proved.stet shows this by building the new index and splitting every title again.
+- It lists just the missing characters and combinations, worst first, each with the right number of titles and the first of them.
+
+**No panics**
+- No fonts, ranges or titles can make one of the calls above panic, and building, splitting and scanning always finish. The one exception is that a `Scanner` panics after 2^63 - 1 titles. Some guards are still compiled in, but each is proved never to fail.
+
+### Where the proofs stop
+- **Memory and time.** Running out of memory isn't covered. While a title that no one font can draw is being split, it takes about 32 bytes for each letter, and 8 more for every 64 fonts, as well as its runs. A million letters took 41 MB with 12 fonts, and 1.2 GB with 10,000. So limit the size of a title from outside, as you would any input.
+- **Unicode.** What's a grapheme, a mark or an invisible character is whatever Stet's Unicode library says. The proofs take that library's claims and std's as given, including a few that their authors only assume.
+
+### Only tested
+- **Which ranges `Range.parse_all` reads** from a text, and which texts it refuses.
+- **The numbers in `index.footprint()`,** and that equal sets and touching ranges are stored once.
+- **That time grows in proportion to the input.** test/large.stet runs titles of millions of characters, including single letters of that size, and 10,000 fonts.
+
+Splits and scans are also compared with a plain model, on random fonts and titles, which would catch a slip in the claims' own definitions. Each of Unicode's marks is tried after a letter.
+
+An app that may not panic proves this package's claims again when it's released. slow/importer.sh tries that, so run it after changing a proof.
