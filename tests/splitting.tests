@@ -42,6 +42,14 @@ test "an invisible character doesn't cause a change" {
   expect in_app_fonts("\u{200f}حبيبي\u{200f}") == "Arabic[\u{200f}حبيبي\u{200f}]"
 }
 
+test "a Hangul filler needs a font that has it" {
+  latin = font("Latin", "20-7e")
+  title = "a\u{3164}b"
+  expect shown(Index([latin, font("Korean", "20-7e 3131-318e")]), title) == "Korean[{title}]"
+  expect shown(Index([latin]), title) == "Latin[a] ?[\u{3164}] Latin[b]"
+  expect Index([latin]).scan([title]).missing_chars.map(missing => missing.what) == ['\u{3164}']
+}
+
 test "a composed letter doesn't stand in for its parts" {
   expect shown(Index([font("Latin", "20-7e e9")]), "ée\u{301}") == "Latin[é] ?[e\u{301}]"
 }
