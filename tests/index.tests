@@ -1,4 +1,5 @@
 import fontcover { Index }
+import ./model
 import ./samples { app_index, font }
 
 test "a character's fonts are listed in order of preference" {
@@ -11,6 +12,17 @@ test "a character's fonts are listed in order of preference" {
 
 test "every font can draw an invisible character" {
   expect app_index().fonts_for(each('\u{200d}', '\u{200f}', '\u{fe0f}', '\u{e0100}')).size == 7
+}
+
+test "a font is credited with a character that it lacks just if a renderer would hide it" {
+  index = Index([font("Empty", "")])
+  var wrong = List<Text>()
+  for code in 0..=0x10_ffff {
+    char = Char.of(u32(code)) else continue
+    if index.fonts_for(char).has(0) != model.needs_no_glyph(char) { wrong.push(code.hex(4)) }
+  }
+
+  expect wrong == []
 }
 
 test "an index may have no fonts" (char: Char) { expect Index([]).fonts_for(char).is_empty() }

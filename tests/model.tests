@@ -2,9 +2,16 @@
 import fontcover { Font, FontId, Gain, Missing, Report }
 import unicode
 
+// What HarfBuzz 6.0 hides when a font has no glyph for it. These were found by shaping every
+// character in a font that lacks it, and not by reading Unicode's tables.
+pub fn needs_no_glyph(char: Char) -> Bool {
+  Int(char) is 0xad | 0x34f | 0x61c | 0x17b4..=0x17b5 | 0x180b..=0x180e | 0x200b..=0x200f
+    | 0x202a..=0x202e | 0x2060..=0x206f | 0xfe00..=0xfe0f | 0xfeff | 0xfff0..=0xfff8
+    | 0x1_d173..=0x1_d17a | 0xe_0000..=0xe_0fff
+}
+
 pub fn has_char(font: Font, char: Char) -> Bool {
-  unicode.is_default_ignorable(char)
-    or font.ranges.any(range => range.first <= Int(char) <= range.last)
+  needs_no_glyph(char) or font.ranges.any(range => range.first <= Int(char) <= range.last)
 }
 
 pub fn can_draw(font: Font, letter: Str) -> Bool {
