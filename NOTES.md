@@ -21,6 +21,7 @@
 - A "letter" is a Unicode grapheme with any marks that follow it. So a flag, a joined emoji and a Hangul syllable each stay in one font too.
 - A font can draw a letter if its ranges have all of the letter's characters. Ranges don't say whether it has a ligature for them, or draws them in color.
 - Invisible characters (Unicode's default ignorables, such as joiners, direction marks and variation selectors) count as being in every font. So the emoji selector U+FE0F doesn't force an emoji font.
+- Nine default ignorables don't count as invisible, and need a font, since HarfBuzz would draw a box: the Hangul fillers U+115F, U+1160, U+3164 and U+FFA0, and also U+180F and U+1BCA0 to U+1BCA3.
 - Spaces and control characters, including tabs and line breaks, need a font like any other character.
 - Neighboring undrawable letters make one run. An empty title has no runs, and a scan counts it as complete.
 - A scan weighs each optional font alone, so a title that needs two of them counts for neither. The more preferred font wins a tie, and none is recommended if none completes a title.

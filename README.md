@@ -63,7 +63,7 @@ bench/main.stet times a million made-up titles, of which 60% are ASCII and 10% m
 These are proved for any fonts and any titles. rules.stet defines the words that the claims use, in terms of the fonts that you gave, and `stet prove --list-claims` prints the claims.
 
 **The index**
-- It lists exactly the fonts whose ranges have a character, in order of preference. Every font counts as having Unicode's invisible characters. Its boundaries, page directory, ASCII table and sets all agree with the ranges.
+- It lists exactly the fonts whose ranges have a character, in order of preference. Every font counts as having the invisible characters, which NOTES.md describes. Its boundaries, page directory, ASCII table and sets all agree with the ranges.
 - `Range(first, last)` accepts just the ranges that are in order and within Unicode.
 
 **A split**

@@ -12,10 +12,10 @@ must only panic explicitly
 
 part proofs/scanning, proofs/splitting, rules, scanning, splitting
 
-import unicode
 import ./core/clusters
 import ./core/coverage { Coverage }
 import ./core/font_sets { holds }
+import ./core/invisibles
 import ./core/planner
 import ./core/plans
 import ./core/ranges
@@ -54,22 +54,6 @@ spec fn is_credited(credited: [Range], font: Font) -> Bool {
   every code: Int { ranges.has_code(credited, code) == font.has(code) }
 }
 
-// Joiners, variation selectors, direction marks and the like. A renderer needs no glyph for these,
-// and many fonts list none, so the index credits them to every font.
-const invisible_ranges: List<Range> =
-  ranges_with("Default_Ignorable_Code_Point") else panic("Unicode has no such property")
-
-fn ranges_with(property: Str) -> List<Range>? {
-  ends = try unicode.property_ranges(property)
-  var found = List<Range>()
-  for pair in ends.chunks(2) {
-    [first, last] = pair else return none
-    found.push(Range(first, last) catch _ { return none })
-  }
-
-  found
-}
-
 // Takes the fonts in the designers' order of preference, with their favorite first.
 pub fn Index.new(fonts: [Font]) -> Index {
   claim never panics
@@ -77,11 +61,11 @@ pub fn Index.new(fonts: [Font]) -> Index {
   claim result.fonts == fonts
   claim result.names == fonts.map(font => font.name)
 
-  prove every font in fonts { is_credited(font.ranges + invisible_ranges, font) } by {
+  prove every font in fonts { is_credited(font.ranges + invisibles.all, font) } by {
     credits_invisibles(font)
   }
 
-  merged = Coverage(fonts.map(font => font.ranges + invisible_ranges))
+  merged = Coverage(fonts.map(font => font.ranges + invisibles.all))
   var installed = font_sets.empty(merged.width)
   for id, font in fonts {
     if not font.is_optional { font_sets.add(edit installed, id) }
@@ -96,10 +80,10 @@ pub fn Index.new(fonts: [Font]) -> Index {
 }
 
 proof fn credits_invisibles(font: Font) {
-  claim is_credited(font.ranges + invisible_ranges, font)
+  claim is_credited(font.ranges + invisibles.all, font)
 
   prove every code: Int {
-    ranges.has_code(invisible_ranges, code) == unicode.is_default_ignorable_spec(code)
+    ranges.has_code(invisibles.all, code) == invisibles.has_code(code)
   }
 }
 

@@ -5,7 +5,7 @@ part of fontcover
 
 // Every font is credited with the invisible characters.
 pub spec fn Font.has(self, code: Int) -> Bool {
-  ranges.has_code(@ranges, code) or unicode.is_default_ignorable_spec(code)
+  ranges.has_code(@ranges, code) or invisibles.has_code(code)
 }
 
 pub spec fn Font.has_all(self, text: [u8]) -> Bool {

@@ -1,0 +1,33 @@
+// The characters that a renderer needs no glyph for: joiners, variation selectors, direction marks
+// and the like. Many fonts list none of them, so the index credits them to every font.
+
+import unicode
+import ./ranges { Range }
+
+pub spec fn has_code(code: Int) -> Bool {
+  unicode.is_default_ignorable_spec(code) and not is_drawn_anyway(code)
+}
+
+// Unicode calls these ignorable, but HarfBuzz draws a box if the font lacks one. They're the four
+// Hangul fillers, the fourth Mongolian variation selector and the shorthand controls.
+fn is_drawn_anyway(code: Int) -> Bool {
+  code is 0x115f | 0x1160 | 0x3164 | 0xffa0 | 0x180f | 0x1_bca0..=0x1_bca3
+}
+
+pub const all: List<Range> = find_all() else panic("Unicode's default ignorables can't be read")
+
+fn find_all() -> List<Range>? {
+  ends = try unicode.property_ranges("Default_Ignorable_Code_Point")
+  var found = List<Range>()
+  for pair in ends.chunks(2) {
+    [first, last] = pair else return none
+    for code in first..=last {
+      if is_drawn_anyway(code) { continue }
+      extends_last = found.last() is some(range) and range.last + 1 == code
+      start = if extends_last { (try found.pop()).first } else { code }
+      found.push(Range(start, code) catch _ { return none })
+    }
+  }
+
+  found
+}
