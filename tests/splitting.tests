@@ -34,6 +34,14 @@ test "a letter and a mark that share no font are undrawable together" {
   expect in_app_fonts("a東\u{301}b") == "Brand[a] ?[東\u{301}] Brand[b]"
 }
 
+test "an invisible character doesn't part a letter from its mark" {
+  index = Index([font("Brand", "20-7e 2605"), font("Sans", "20-7e 301")])
+  between = each('\u{200e}', '\u{ad}', '\u{2060}')
+  expect shown(index, "★e{between}\u{301}") == "Brand[★] Sans[e{between}\u{301}]"
+  expect shown(index, "★{between}\u{301}") == "?[★{between}\u{301}]"
+  expect index.scan(["★{between}\u{301}"]).incomplete_titles == 1
+}
+
 test "an optional font isn't drawn with, and the gap doesn't cause a change" {
   expect in_app_fonts("Hi 사랑 Мир") == "Sans[Hi ] ?[사랑] Sans[ Мир]"
 }
