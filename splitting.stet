@@ -36,7 +36,9 @@ pub fn Index.split(self, title: Str) -> List<Run> {
   }
 
   // Nobody sees an accent that has come off its letter.
-  claim every run in result { run.start == 0 or not clusters.is_mark_at(title, run.start) }
+  claim every run in result {
+    run.start == 0 or not clusters.is_mark_next(title, run.start)
+  }
 
   runs = @split_in_one_font(title) else @split_by_cluster(title)
   proof gaps_are_undrawable_letters(runs, @fonts, title)

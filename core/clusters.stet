@@ -6,18 +6,29 @@
 // apart from its letter gets a dotted circle.
 
 import unicode
+import ./invisibles
 
 // A combining mark, such as an accent, is at this offset.
-pub spec fn is_mark_at(text: Str, at: Int) -> Bool {
+spec fn is_mark_at(text: Str, at: Int) -> Bool {
   text.size <= Size.max_items()
     and text.bytes.decode_char(at) is some((char, _))
     and unicode.category(char) is :nonspacing_mark | :spacing_mark | :enclosing_mark
 }
 
+// A mark is at this offset, or only invisible characters come before one. A renderer attaches such
+// a mark to the letter that's before the offset.
+pub spec fn is_mark_next(text: Str, at: Int) -> Bool {
+  decreases text.size - at
+
+  if text.size > Size.max_items() { return false }
+  (char, size) = text.bytes.decode_char(at) else return false
+  is_mark_at(text, at) or (invisibles.has_code(Int(char)) and is_mark_next(text, at + size))
+}
+
 // Where a cluster that begins at `start` ends.
 spec fn end_of(text: Str, start: Int) -> Int {
   require 0 <= start < text.size <= Size.max_items() and text.is_boundary(start)
-  claim start < result <= text.size and text.is_boundary(result) and not is_mark_at(text, result)
+  claim start < result <= text.size and text.is_boundary(result) and not is_mark_next(text, result)
   decreases text.size - start
 
   end = start + unicode.first_grapheme_size(text[start..])
@@ -54,7 +65,7 @@ pub spec fn cuts(text: Str) -> [Int] {
   }
 
   // No mark is ever cut off from what's before it.
-  claim every at in 1..result.size { not is_mark_at(text, result[at]) }
+  claim every at in 1..result.size { not is_mark_next(text, result[at]) }
 
   // Only a proof can make a text that's too long for the Unicode library.
   if text.size <= Size.max_items() { cuts_from(text, 0) } else { [0, text.size] }

@@ -33,6 +33,7 @@ pub table Symbol     | char: Char {
   burmese_vowel      | '\u{102c}'
   arabic_number_sign | '\u{600}'  // This attaches to the character after it.
   joiner             | '\u{200d}'
+  direction_mark     | '\u{200e}'
   emoji              | '🎤'
   flag_half          | '\u{1f1ef}'
 }
