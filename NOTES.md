@@ -18,7 +18,7 @@
 8. No title makes a split or a scan panic.
 
 ## Other rules
-- A "letter" is a Unicode grapheme with any marks that follow it. So a flag, a joined emoji and a Hangul syllable each stay in one font too.
+- A "letter" is a Unicode grapheme with any marks and invisible characters that follow it. So a flag, a joined emoji and a Hangul syllable each stay in one font too, and an undrawable run or a missing combination includes the invisible characters after it.
 - A font can draw a letter if its ranges have all of the letter's characters. Ranges don't say whether it has a ligature for them, or draws them in color.
 - Invisible characters (Unicode's default ignorables, such as joiners, direction marks and variation selectors) count as being in every font. So the emoji selector U+FE0F doesn't force an emoji font.
 - Nine default ignorables don't count as invisible, and need a font, since HarfBuzz would draw a box: the Hangul fillers U+115F, U+1160, U+3164 and U+FFA0, and also U+180F and U+1BCA0 to U+1BCA3.

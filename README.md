@@ -68,7 +68,7 @@ These are proved for any fonts and any titles. rules.stet defines the words that
 
 **A split**
 - The runs, joined together, are exactly the title. Each run's text is what the title has at its `start`. No run is empty, and neighbors never have the same font.
-- Every run begins with a whole letter, so a letter and its marks share a font or are undrawable together. No run after the first begins with a mark.
+- Every run begins with a whole letter, so a letter and its marks share a font or are undrawable together. No run after the first begins with a mark, even behind invisible characters.
 - A run's font isn't optional, and has every character of the run. A letter is undrawable just if no such font has all of it.
 - No other choice of fonts for the letters has fewer changes. Of those that have as few, this one has the more preferred font at the first letter where they differ.
 - These rules allow only one answer, so the shortcut for a title that fits one font gives the same runs as the long way.
@@ -84,7 +84,7 @@ These are proved for any fonts and any titles. rules.stet defines the words that
 
 ### Where the proofs stop
 - **Memory and time.** Running out of memory isn't covered. While a title that no one font can draw is being split, it takes about 32 bytes for each letter, and 8 more for every 64 fonts, as well as its runs. A million letters took 41 MB with 12 fonts, and 1.2 GB with 10,000. So limit the size of a title from outside, as you would any input.
-- **Unicode.** What's a grapheme, a mark or an invisible character is whatever Stet's Unicode library says. The proofs take that library's claims and std's as given, including a few that their authors only assume.
+- **Unicode.** What's a grapheme, a mark or a default ignorable is whatever Stet's Unicode library says. The proofs take that library's claims and std's as given, including a few that their authors only assume.
 
 ### Only tested
 - **Which ranges `Range.parse_all` reads** from a text, and which texts it refuses.

@@ -3,7 +3,8 @@
 //
 // A cluster is one of Unicode's graphemes, except that it also keeps any marks that follow. Unicode
 // lets a few marks begin a grapheme, such as the Burmese vowel sign U+102C, but one that's drawn
-// apart from its letter gets a dotted circle.
+// apart from its letter gets a dotted circle. It keeps the invisible characters that follow too,
+// since a renderer attaches a mark across them.
 
 import unicode
 import ./invisibles
@@ -20,9 +21,15 @@ spec fn is_mark_at(text: Str, at: Int) -> Bool {
 pub spec fn is_mark_next(text: Str, at: Int) -> Bool {
   decreases text.size - at
 
-  if text.size > Size.max_items() { return false }
-  (char, size) = text.bytes.decode_char(at) else return false
-  is_mark_at(text, at) or (invisibles.has_code(Int(char)) and is_mark_next(text, at + size))
+  if not 0 <= at < text.size <= Size.max_items() { return false }
+  (_, size) = text.bytes.decode_char(at) else return false
+  is_mark_at(text, at) or (is_invisible_at(text, at) and is_mark_next(text, at + size))
+}
+
+spec fn is_invisible_at(text: Str, at: Int) -> Bool {
+  text.size <= Size.max_items()
+    and text.bytes.decode_char(at) is some((char, _))
+    and invisibles.has_code(Int(char))
 }
 
 // Where a cluster that begins at `start` ends.
@@ -32,7 +39,7 @@ spec fn end_of(text: Str, start: Int) -> Int {
   decreases text.size - start
 
   end = start + unicode.first_grapheme_size(text[start..])
-  if is_mark_at(text, end) { end_of(text, end) } else { end }
+  if is_mark_at(text, end) or is_invisible_at(text, end) { end_of(text, end) } else { end }
 }
 
 spec fn cuts_from(text: Str, start: Int) -> [Int] {
@@ -89,13 +96,14 @@ pub fn next_cut(text: Str, start: Size) -> Size {
     decreases text.size - end
 
     end += unicode.first_graphemes(text[end..], 1).size
-    if not has_mark_at(text, end) { return end }
+    if not continues_at(text, end) { return end }
   }
 }
 
-fn has_mark_at(text: Str, at: Int) -> Bool {
-  claim result == is_mark_at(text, at)
+fn continues_at(text: Str, at: Int) -> Bool {
+  claim result == (is_mark_at(text, at) or is_invisible_at(text, at))
 
-  text.bytes.decode_char(at) is some((char, _))
-    and unicode.category(char) is :nonspacing_mark | :spacing_mark | :enclosing_mark
+  (char, _) = text.bytes.decode_char(at) else return false
+  invisibles.has(char)
+    or unicode.category(char) is :nonspacing_mark | :spacing_mark | :enclosing_mark
 }

@@ -17,6 +17,7 @@ test cut {
   "\u{1112}\u{1161}\u{11ab}!"     => ["\u{1112}\u{1161}\u{11ab}", "!"]
   "🇯🇵🇧🇷"                          => ["🇯🇵", "🇧🇷"]
   "👩\u{200d}🎤1\u{fe0f}\u{20e3}" => ["👩\u{200d}🎤", "1\u{fe0f}\u{20e3}"]
+  "e\u{ad}\u{301}a\u{200e}b"      => ["e\u{ad}\u{301}", "a\u{200e}", "b"]
   "မာန"                           => ["မာ", "န"]
 }
 
@@ -38,8 +39,9 @@ test "the clusters join to make the text" (text: Text) {
 fn cut_in_one_pass(text: Str) -> List<Text> {
   var clusters = List<Text>()
   for grapheme in unicode.graphemes(text) {
-    is_mark = unicode.category(grapheme.char_list()[0]).label.starts_with("M")
-    if is_mark and not clusters.is_empty() {
+    first = grapheme.char_list()[0]
+    is_mark = unicode.category(first).label.starts_with("M")
+    if (is_mark or invisibles.has(first)) and not clusters.is_empty() {
       clusters[clusters.size - 1].add(grapheme)
     } else {
       clusters.push(grapheme)
@@ -49,8 +51,8 @@ fn cut_in_one_pass(text: Str) -> List<Text> {
   clusters
 }
 
-// There's one of each kind of character that Unicode's rules for graphemes tell apart.
-const kinds_of_char = "a\r\n\t\u{301}\u{903}\u{102c}\u{600}\u{200d}🎤\u{1f1ef}\u{1100}\u{1161}\u{11a8}가각\u{915}\u{94d}"
+// There's one of each kind of character that the rules for clusters tell apart.
+const kinds_of_char = "a\r\n\t\u{301}\u{903}\u{102c}\u{600}\u{200d}\u{200e}🎤\u{1f1ef}\u{1100}\u{1161}\u{11a8}가각\u{915}\u{94d}"
 
 test "every text of up to four kinds of character is cut as it is in one pass" {
   var texts: List<Text> = [""]

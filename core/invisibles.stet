@@ -8,6 +8,12 @@ pub spec fn has_code(code: Int) -> Bool {
   unicode.is_default_ignorable_spec(code) and not is_drawn_anyway(code)
 }
 
+pub fn has(char: Char) -> Bool {
+  claim result == has_code(Int(char))
+
+  unicode.is_default_ignorable(char) and not is_drawn_anyway(Int(char))
+}
+
 // Unicode calls these ignorable, but HarfBuzz draws a box if the font lacks one. They're the four
 // Hangul fillers, the fourth Mongolian variation selector and the shorthand controls.
 fn is_drawn_anyway(code: Int) -> Bool {

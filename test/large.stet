@@ -15,6 +15,9 @@ fn check_long_titles(index: Index) {
   piled = index.split("東a" + "\u{301}".repeat(million))
   check(piled.map(run => run.text.size) == [3, 1 + 2 * million], "a million marks on one letter")
 
+  hidden = index.split("東a" + "\u{200e}".repeat(million) + "東")
+  check(hidden.map(run => run.text.size) == [3, 1 + 3 * million, 3], "a million direction marks")
+
   flags = index.split("🇯🇵".repeat(million) + "a")
   check(flags.map(run => run.font) == [none, some(0)], "a million undrawable flags")
 }
@@ -52,8 +55,8 @@ fn check_every_character(index: Index) {
     if Char.of(u32(code)) is some(char) { scanner.add("{char}") }
   }
 
-  // Unicode has 1,112,064 characters. Of those, 4,174 are invisible and the fonts have three.
-  missing = 1_112_064 - 4174 - 3
+  // Unicode has 1,112,064 characters. Of those, 4,165 are invisible and the fonts have three.
+  missing = 1_112_064 - 4165 - 3
   report = scanner.report()
   check(report.missing_chars.size == missing, "a title for every character")
   check(report.best_gain() == Gain { font: 2, titles: missing }, "a font with every character")

@@ -18,12 +18,13 @@ pub fn can_draw(font: Font, letter: Str) -> Bool {
   not font.is_optional and letter.char_list().all(char => has_char(font, char))
 }
 
-// Returns each letter with its attached marks.
+// Returns each letter with the marks and invisible characters that follow it.
 pub fn letters(title: Str) -> List<Text> {
   var found = List<Text>()
   for grapheme in unicode.graphemes(title) {
-    is_mark = unicode.category(grapheme.char_list()[0]).label.starts_with("M")
-    if is_mark and not found.is_empty() {
+    first = grapheme.char_list()[0]
+    is_mark = unicode.category(first).label.starts_with("M")
+    if (is_mark or needs_no_glyph(first)) and not found.is_empty() {
       found[found.size - 1].add(grapheme)
     } else {
       found.push(grapheme)
