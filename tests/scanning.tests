@@ -22,6 +22,12 @@ test "the more preferred font wins a tie" {
   expect app_index().scan(["나", "รัก"]).best_gain() == Gain { font: 5, titles: 1 }
 }
 
+test "the best font is the same after the caller reorders the gains" {
+  var report = app_index().scan(["나", "너", "รัก"])
+  report.gains.sort_by(gain => gain.font)
+  expect report.best_gain() == Gain { font: 6, titles: 2 }
+}
+
 test "no font is recommended if none would help" {
   expect app_index().scan(["Hello", "ሀ", ""]).best_gain() is none
   expect app_index().scan([]).best_gain() is none
