@@ -27,7 +27,7 @@ pub data Report {
 pub fn Report.best_gain(self) -> Gain? {
   claim never panics
   claim (result is none) == every gain in @gains { gain.titles <= 0 }
-  claim if are_ranked(@gains) and result is some(best) {
+  claim if result is some(best) {
     best.titles > 0
       and @gains.has(best)
       and every gain in @gains { gain == best or best.beats(gain) }
