@@ -33,7 +33,7 @@ pub fn Report.best_gain(self) -> Gain? {
       and every gain in @gains { gain == best or best.beats(gain) }
   }
 
-  @gains.first_where(gain => gain.titles > 0)
+  @gains.filter(gain => gain.titles > 0).min_by(gain => (-gain.titles, gain.font))
 }
 
 // Scans a catalog that's all in memory. For one that isn't, use a Scanner.
