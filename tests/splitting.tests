@@ -1,5 +1,6 @@
 import fontcover { Font, FontId, Index }
 import random
+import sim
 import ./model
 import ./samples { Symbol, app_index, font, random_fonts, random_title, title_of }
 
@@ -60,6 +61,12 @@ test "a Hangul filler needs a font that has it" {
 
 test "a composed letter doesn't stand in for its parts" {
   expect shown(Index([font("Latin", "20-7e e9")]), "ée\u{301}") == "Latin[é] ?[e\u{301}]"
+}
+
+test "one letter with many marks takes little memory" {
+  index = Index(List.filled(1000, font("Latin", "20-7e")))
+  title = "a" + "\u{301}".repeat(10_000)
+  expect sim.bytes_allocated(() => { _ = index.split(title) }) < 2000
 }
 
 fn expect_same_as_model(fonts: [Font], index: Index, title: Str) {
