@@ -69,6 +69,22 @@ test "one letter with many marks takes little memory" {
   expect sim.bytes_allocated(() => { _ = index.split(title) }) < 2000
 }
 
+test "a split's memory goes by its letters, however long they are" (seed: u64) {
+  var rng = random.new(seed)
+  fonts = random_fonts(edit rng)
+  index = Index(fonts)
+  tails = ["\u{301}", "\u{102c}", "\u{200d}", "\u{200e}"]
+  title = model.letters(random_title(edit rng))
+    .map(letter => letter + tails[rng.below(tails.size)].repeat(rng.below(200)))
+    .join("")
+
+  // A letter takes 32 bytes, a set of fonts and at most one run. A list that doubles as it grows
+  // asks for up to four times its final size in all.
+  for_each_letter = 4 * (32 + 8 * (fonts.size / 64 + 1) + 40)
+  expect sim.bytes_allocated(() => { _ = index.split(title) })
+    <= 1000 + for_each_letter * model.letters(title).size
+}
+
 fn expect_same_as_model(fonts: [Font], index: Index, title: Str) {
   runs = index.split(title)
   var joined = "", letters = List<Text>(), chosen = List<FontId?>()
