@@ -84,11 +84,6 @@ fn Index.split_by_cluster(self, title: Str) -> List<Run> {
 
   width = @coverage.width
   var ends = List<Size>(), options = List<u64>()
-  most_clusters = title.char_count()
-  ends.reserve(most_clusters)
-
-  // This is only a hint, and no machine has the memory for a title that would overflow it.
-  options.reserve(most_clusters.saturating_mul(width))
   var start: Size = 0
   spec var sets: [List<u64>] = []
   while start < title.size {
