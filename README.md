@@ -39,7 +39,7 @@ demo/main.stet is a longer example. To run it: `stet build demo/main.stet -o tmp
 | Call | What it does |
 |-|-|
 | `Range(first, last)` | Makes a range of code points that includes both ends, or fails with `InvalidRange`. |
-| `Range.parse_all(text)` | Reads a font's ranges as `fc-query -f '%{charset}' font.ttf` prints them, or fails with `InvalidRange`. |
+| `Range.parse_all(text)` | Reads a font's ranges as `fc-query -i 0 -f '%{charset}\n' font.ttf` prints them, or fails with `InvalidRange`. Keep the `-i`, which picks one face, and the `\n`. Without them, a file's faces are run together, which can read as a much larger range. |
 | `Index(fonts)` | Builds the index, for any number of fonts. A font's id is its position in this list. |
 | `index.split(title)` | Returns the runs. Each has its `text`, its `start` in bytes, and its `font`, which is none if it's undrawable. |
 | `index.scan(titles)` | Returns a `Report` of the missing characters, the letters whose marks are only in other fonts, and how many titles each optional font would complete. |

@@ -43,3 +43,10 @@ test "ranges that touch or overlap become one stretch, and equal sets are shared
   footprint = Coverage([Range.parse_all("50-5a 41-4f 45-55 61-7a")]).footprint()
   expect footprint.stretches == 5 and footprint.font_sets == 2
 }
+
+test "the footprint counts the bytes of all four tables" {
+  // There are 65 fonts, so a set takes two words. Unicode has 2,176 pages.
+  footprint = Coverage(List.filled(65, Range.parse_all("41-5a"))).footprint()
+  expect footprint
+    == Footprint { stretches: 3, font_sets: 2, bytes: 3 * 4 + 2 * 16 + 2177 * 4 + 128 * 4 }
+}
