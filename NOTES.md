@@ -5,7 +5,9 @@
 - **Is an undrawable letter a font change?** Here it isn't, since it has no font. The letters on its two sides count as neighbors, so they keep one font if they can.
 - **Can a font that has `é` draw `e` followed by a combining accent?** Here, only if it has those two characters, since not every renderer composes them. An app whose renderer does can pass its titles through `unicode.nfc` first.
 - **May a title be drawn in an optional font?** Here it may not. An optional font is one that the app could add, so only a catalog scan considers it.
-- **Is there a longest title?** Here there isn't, since the spec gives none. A split's memory grows with the title, so an app has to limit the size of one from outside.
+- **Is there a longest title?** Here there isn't, since the spec gives none. A split's memory grows with the title, so an app has to limit the size of one from outside. Nor is there a limit on how many missing combinations a scan keeps. A limit on either would mean refusing a title, or cutting a report short.
+- **Which renderer does the app use?** Here it's taken to be HarfBuzz, which decides what counts as an invisible character, below. Another renderer may need a glyph for more of them, or for fewer.
+- **Should the emoji selector U+FE0F force an emoji font?** Here it doesn't, so `❤️` can be drawn by a text font that has the heart. Forcing it would take a flag on each font, and more font changes.
 
 ## Rules that must always hold
 1. A letter and its attached marks share one font, or are reported as undrawable together.
@@ -20,7 +22,7 @@
 ## Other rules
 - A "letter" is a Unicode grapheme with any marks and invisible characters that follow it. So a flag, a joined emoji and a Hangul syllable each stay in one font too, and an undrawable run or a missing combination includes the invisible characters after it.
 - A font can draw a letter if its ranges have all of the letter's characters. Ranges don't say whether it has a ligature for them, or draws them in color.
-- Invisible characters (Unicode's default ignorables, such as joiners, direction marks and variation selectors) count as being in every font. So the emoji selector U+FE0F doesn't force an emoji font.
+- Invisible characters (Unicode's default ignorables, such as joiners, direction marks and variation selectors) count as being in every font.
 - Nine default ignorables don't count as invisible, and need a font, since HarfBuzz would draw a box: the Hangul fillers U+115F, U+1160, U+3164 and U+FFA0, and also U+180F and U+1BCA0 to U+1BCA3.
 - Spaces and control characters, including tabs and line breaks, need a font like any other character.
 - Neighboring undrawable letters make one run. An empty title has no runs, and a scan counts it as complete.

@@ -75,7 +75,7 @@ These are proved for any fonts and any titles. rules.stet defines the words that
 
 **A scan,** by `index.scan` or a `Scanner`
 - It counts as incomplete just the titles whose split has an undrawable run.
-- It lists each optional font once, with the greatest gain first and ties by preference, and `best_gain` gives the best of them if that completes any title.
+- It lists each optional font once, with the greatest gain first and ties by preference, and `best_gain` gives the best of them if that completes any title, even after you've reordered them.
 - Adding a font completes exactly as many titles as its gain says. proved.stet shows this by building the new index and splitting every title again.
 - It lists just the missing characters and combinations, worst first, each with the right number of titles and the first of them.
 
@@ -83,7 +83,8 @@ These are proved for any fonts and any titles. rules.stet defines the words that
 - No fonts, ranges or titles can make one of the calls above panic, and building, splitting and scanning always finish. The one exception is that a `Scanner` panics after 2^63 - 1 titles. Some guards are still compiled in, but each is proved never to fail.
 
 ### Where the proofs stop
-- **Memory and time.** Running out of memory isn't covered. While a title that no one font can draw is being split, it takes about 32 bytes for each letter, and 8 more for every 64 fonts, as well as its runs. A million letters took 41 MB with 12 fonts, and 1.2 GB with 10,000. So limit the size of a title from outside, as you would any input.
+- **Memory and time.** Running out of memory isn't covered. While a title that no one font can draw is being split, it takes about 32 bytes for each letter, and 8 more for every 64 fonts, as well as its runs. A million letters, each in its own run, took 60 MB with 12 fonts, and 1.2 GB with 10,000. So limit the size of a title from outside, as you would any input. A `Scanner` keeps each distinct missing character and combination, and a million of them took 150 MB, with the report.
+- **The renderer.** Which characters need no glyph, and that a mark attaches across them, is how HarfBuzz 6.0 behaves. A test compares every character with a list that was measured there. No other renderer has been tried.
 - **Unicode.** What's a grapheme, a mark or a default ignorable is whatever Stet's Unicode library says. The proofs take that library's claims and std's as given, including a few that their authors only assume.
 
 ### Only tested
