@@ -1,25 +1,39 @@
 # Notes
 
 ## Open questions about the spec
-- **How does the order of preference settle a tie?** Here, from the left: of two splits with equally few changes, the winner has the more preferred font at the first letter where they differ.
-- **Is an undrawable letter a font change?** Here it isn't, since it has no font. The letters on its two sides count as neighbors, so they keep one font if they can.
-- **Can a font that has `é` draw `e` followed by a combining accent?** Here, only if it has those two characters, since not every renderer composes them. An app whose renderer does can pass its titles through `unicode.nfc` first.
-- **May a title be drawn in an optional font?** Here it may not. An optional font is one that the app could add, so only a catalog scan considers it.
-- **Is there a longest title?** Here there isn't, since the spec gives none. A split's memory grows with the title, so an app has to limit the size of one from outside. Nor is there a limit on how many missing combinations a scan keeps. A limit on either would mean refusing a title, or cutting a report short.
-- **Which renderer does the app use?** Here it's taken to be HarfBuzz, which decides what counts as an invisible character, below. Another renderer may need a glyph for more of them, or for fewer.
-- **Should the emoji selector U+FE0F force an emoji font?** Here it doesn't, so `❤️` can be drawn by a text font that has the heart. Forcing it would take a flag on each font, and more font changes.
+None.
 
 ## Rules that must always hold
 1. A letter and its attached marks share one font, or are reported as undrawable together.
 2. No text is given to a font that can't draw it, and no letter is called undrawable if one of the app's fonts can draw it.
-3. Each title uses the fewest font changes possible.
-4. Ties are settled by the designers' order of preference.
+3. Every drawable letter gets a font that it's allowed, and each title has the fewest font changes possible with such fonts.
+4. Ties are settled by the designers' order of preference, from the left: of two allowed splits with equally few changes, the winner has the more preferred font at the first letter where they differ.
 5. The runs joined together are exactly the original text.
 6. The index names exactly the fonts that can draw a character.
 7. If a scan says that a font would complete some number of titles, adding that font completes exactly that many.
 8. No title makes a split or a scan panic.
+9. Pins, languages and emoji fonts never change which letters are undrawable, anything that a scan reports, or the list of a character's fonts.
+10. A split's time is in proportion to the title's length.
 
 ## Other rules
+### The fonts that a letter is allowed
+Of the fonts that can draw it:
+1. A wholly invisible letter is allowed all.
+2. A letter covered by pins that hold is allowed the fonts of those with the longest language, where no language is shortest. These may be emoji fonts.
+3. Otherwise an emoji is allowed the emoji fonts, and any other letter the fonts that aren't emoji fonts. If that leaves none, it's allowed all.
+
+In those rules:
+- A letter is an emoji if its first character has Unicode's Emoji property, it contains no U+FE0E, and it contains U+FE0F, U+20E3 or a character with the property Emoji_Presentation.
+- A pin covers a letter whose first character is in its ranges, unless the letter is an emoji or is wholly invisible.
+- A pin holds for a title if its language matches, its font isn't optional, and its font can draw every drawable letter of the title that it covers. Otherwise it's ignored for the whole title. Each pin is judged alone.
+- A pin's language matches a title's that is the same, or that continues it with a hyphen. ASCII case is ignored, and "_" is read as "-". Any text is accepted, and an empty one is no language. A pin with no language matches every title.
+
+### Letters, runs and scans
+- An undrawable letter isn't a font change. The letters on its two sides count as neighbors, so they keep one font if they can.
+- A font that has `é` can draw `e` followed by a combining accent only if it has those two characters. An app whose renderer composes them can pass its titles through `unicode.nfc` first.
+- A title is never drawn in an optional font. Only a catalog scan considers one.
+- There are no size limits, either on a title or on how many missing combinations a scan keeps.
+- The renderer is HarfBuzz, which decides what counts as an invisible character.
 - A "letter" is a Unicode grapheme with any marks and invisible characters that follow it. So a flag, a joined emoji and a Hangul syllable each stay in one font too, and an undrawable run or a missing combination includes the invisible characters after it.
 - A font can draw a letter if its ranges have all of the letter's characters. Ranges don't say whether it has a ligature for them, or draws them in color.
 - Invisible characters (Unicode's default ignorables, such as joiners, direction marks and variation selectors) count as being in every font.
