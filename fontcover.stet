@@ -10,12 +10,13 @@ pub module
 // Titles come from outside, so every guard in the package has to be proved.
 must only panic explicitly
 
-part proofs/scanning, proofs/splitting, rules, scanning, splitting
+part allowing, proofs/scanning, proofs/splitting, rules, scanning, splitting
 
 import ./core/clusters
 import ./core/coverage { Coverage }
-import ./core/font_sets { holds }
+import ./core/font_sets { Width, holds }
 import ./core/invisibles
+import ./core/letter_kinds
 import ./core/planner
 import ./core/plans
 import ./core/ranges
@@ -34,12 +35,14 @@ pub data Font {
   name: Text,
   ranges: List<Range>,        // These may be in any order, and may overlap.
   is_optional: Bool = false,  // The app could add this font, but can't draw with it yet.
+  is_emoji: Bool = false,     // Emoji go to such a font if they can, and other letters avoid it.
 }
 
 pub type Index {
   pub readonly names: List<Text>,  // Each font's name, by its FontId.
   installed: List<u64>,            // The set of fonts that aren't optional.
   coverage: Coverage,
+  policy: Policy?,  // This is none if every letter is allowed all the fonts that can draw it.
 
   // The fonts that it was made from. Only claims can read this, and it takes no room.
   pub readonly fonts: ProofOnly<List<Font>>,
@@ -71,9 +74,11 @@ pub fn Index.new(fonts: [Font]) -> Index {
     if not font.is_optional { font_sets.add(edit installed, id) }
   }
 
+  needs_policy = fonts.any(font => font.is_emoji)
   Index {
     names: fonts.map(font => font.name),
     installed,
+    policy: if needs_policy { Policy(fonts, merged.width) } else { none },
     coverage: merged,
     fonts: proof_only(fonts),
   }

@@ -70,6 +70,7 @@ inline fn Index.split_in_one_font(self, title: Str) -> List<Run>? {
   }
 
   if title.is_empty() { return some([]) }
+  if @policy is not none { return none }
   font = try @coverage.best_for_all(@installed, title)
   runs: List<Run> = [Run { text: title, start: 0, font }]
   proof one_font_is_best(@fonts, title, plan_of(runs, title), font)
@@ -96,8 +97,12 @@ fn Index.split_by_cluster(self, title: Str) -> List<Run> {
     decreases title.size - start
 
     end = clusters.next_cut(title, start)
-    spec known = options.size
+    known = options.size
     @push_options(edit options, title[start..end])
+    if @policy is some(policy) {
+      policy.keep_allowed(edit options[known..], title[start..end])
+    }
+
     spec sets = sets + [options[known..]]
     ends.push(end)
     start = end

@@ -34,6 +34,30 @@ pub fn letters(title: Str) -> List<Text> {
   found
 }
 
+const emoji_ends: List<Int> = unicode.property_ranges("Emoji") else panic("it's a property")
+const presentation_ends: List<Int> = unicode.property_ranges("EPres") else panic("it's a property")
+
+fn is_between(ends: [Int], char: Char) -> Bool {
+  ends.chunks(2).any(pair => pair[0] <= Int(char) <= pair[1])
+}
+
+fn is_emoji(letter: Str) -> Bool {
+  chars = letter.char_list()
+  is_between(emoji_ends, chars[0])
+    and not chars.has('\u{fe0e}')
+    and chars.any(char => char is '\u{fe0f}' | '\u{20e3}' or is_between(presentation_ends, char))
+}
+
+fn is_invisible(letter: Str) -> Bool { letter.char_list().all(needs_no_glyph) }
+
+fn allowed_fonts(fonts: [Font], letter: Str) -> List<FontId> {
+  able = List.filled_by(fonts.size, id => Size(id)).filter(id => can_draw(fonts[id], letter))
+  if is_invisible(letter) { return able }
+
+  suited = able.filter(id => fonts[id].is_emoji == is_emoji(letter))
+  if suited.is_empty() { able } else { suited }
+}
+
 // One way to draw the start of a title.
 data Way { changes: Int, fonts: List<FontId> }
 
@@ -50,11 +74,7 @@ fn best_of(ways: [Way]) -> Way {
 pub fn letter_fonts(fonts: [Font], title: Str) -> List<FontId?> {
   var ways: List<Way> = [Way { changes: 0, fonts: [] }], undrawable = List<Size>()
   for at, letter in letters(title) {
-    var longer = List<Way>()
-    for id, font in fonts {
-      if can_draw(font, letter) { longer.push(best_of(ways.map(way => way.then(id)))) }
-    }
-
+    longer = allowed_fonts(fonts, letter).map(id => best_of(ways.map(way => way.then(id))))
     if longer.is_empty() { undrawable.push(at) } else { ways = longer }
   }
 

@@ -20,6 +20,12 @@ pub fn app_index() -> Index {
   ])
 }
 
+pub fn shown(index: Index, title: Str) -> Text {
+  index.split(title)
+    .map(run => "{if run.font is some(id) { index.names[id][..] } else { "?" }}[{run.text}]")
+    .join(" ")
+}
+
 // Generated fonts and titles use few characters, so that they overlap in many ways.
 pub table Symbol     | char: Char {
   a                  | 'a'
@@ -35,6 +41,11 @@ pub table Symbol     | char: Char {
   joiner             | '\u{200d}'
   direction_mark     | '\u{200e}'
   emoji              | '🎤'
+  heart              | '❤'
+  digit              | '1'
+  text_selector      | '\u{fe0e}'
+  emoji_selector     | '\u{fe0f}'
+  keycap             | '\u{20e3}'
   flag_half          | '\u{1f1ef}'
 }
 
@@ -60,4 +71,9 @@ pub fn random_fonts(edit rng: random.Rng) -> List<Font> {
   }
 
   fonts
+}
+
+// Returns the same fonts, with some of them marked as emoji fonts.
+pub fn with_random_policy(fonts: [Font], edit rng: random.Rng) -> List<Font> {
+  fonts.map(plain => Font { ..plain, is_emoji: rng.below(3) == 0 })
 }

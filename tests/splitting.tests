@@ -2,12 +2,8 @@ import fontcover { Font, FontId, Index }
 import random
 import sim
 import ./model
-import ./samples { Symbol, app_index, font, random_fonts, random_title, title_of }
-
-fn shown(index: Index, title: Str) -> Text {
-  index.split(title)
-    .map(run => "{if run.font is some(id) { index.names[id][..] } else { "?" }}[{run.text}]")
-    .join(" ")
+import ./samples {
+  Symbol, app_index, font, random_fonts, random_title, shown, title_of, with_random_policy,
 }
 
 fn in_app_fonts(title: Str) -> Text { shown(app_index(), title) }
@@ -104,6 +100,14 @@ fn expect_same_as_model(fonts: [Font], index: Index, title: Str) {
 test "random titles in random fonts are split as the model splits them" (seed: u64) {
   var rng = random.new(seed)
   fonts = random_fonts(edit rng)
+  index = Index(fonts)
+  for _ in 0..40 { expect_same_as_model(fonts, index, random_title(edit rng)) }
+}
+
+test "with a random policy, titles are split as the model splits them" (seed: u64) {
+  var rng = random.new(seed)
+  plain = random_fonts(edit rng)
+  fonts = with_random_policy(plain, edit rng)
   index = Index(fonts)
   for _ in 0..40 { expect_same_as_model(fonts, index, random_title(edit rng)) }
 }
