@@ -6,6 +6,7 @@ part of fontcover
 type Policy {
   emoji_fonts: List<u64>,
   text_fonts: List<u64>,  // These are all the others.
+  pins: Pins,
 } where text_fonts.size == emoji_fonts.size
 
 fn Policy.new(fonts: [Font], width: Width) -> Policy {
@@ -20,17 +21,22 @@ fn Policy.new(fonts: [Font], width: Width) -> Policy {
     }
   }
 
-  Policy { emoji_fonts, text_fonts }
+  Policy { emoji_fonts, text_fonts, pins: Pins(fonts) }
 }
 
-// Takes the fonts that can draw `cluster`, and keeps those that it's allowed.
-fn Policy.keep_allowed(self, edit options: [u64], cluster: Str) {
+// Takes the fonts that can draw `cluster`, and keeps those that it's allowed. `held` is the set
+// of pins that hold for its title.
+fn Policy.keep_allowed(self, edit options: [u64], cluster: Str, held: [u64]) {
   proved require options.size == @emoji_fonts.size
 
+  // A pin can hold even though it covers an undrawable letter, and mustn't give that one a font.
+  if font_sets.is_empty(options) { return }
   match letter_kinds.kind_of(cluster) {
     :invisible => {}
     :emoji => prefer(edit options, @emoji_fonts)
-    :plain(_) => prefer(edit options, @text_fonts)
+    :plain(first) => {
+      if not @pins.apply(edit options, held, first) { prefer(edit options, @text_fonts) }
+    }
   }
 }
 

@@ -10,12 +10,13 @@ pub module
 // Titles come from outside, so every guard in the package has to be proved.
 must only panic explicitly
 
-part allowing, proofs/scanning, proofs/splitting, rules, scanning, splitting
+part allowing, pinning, proofs/scanning, proofs/splitting, rules, scanning, splitting
 
 import ./core/clusters
 import ./core/coverage { Coverage }
 import ./core/font_sets { Width, holds }
 import ./core/invisibles
+import ./core/languages
 import ./core/letter_kinds
 import ./core/planner
 import ./core/plans
@@ -36,6 +37,7 @@ pub data Font {
   ranges: List<Range>,        // These may be in any order, and may overlap.
   is_optional: Bool = false,  // The app could add this font, but can't draw with it yet.
   is_emoji: Bool = false,     // Emoji go to such a font if they can, and other letters avoid it.
+  pins: List<Pin> = [],
 }
 
 pub type Index {
@@ -74,7 +76,8 @@ pub fn Index.new(fonts: [Font]) -> Index {
     if not font.is_optional { font_sets.add(edit installed, id) }
   }
 
-  needs_policy = fonts.any(font => font.is_emoji)
+  needs_policy =
+    fonts.any(font => not font.is_optional and (font.is_emoji or not font.pins.is_empty()))
   Index {
     names: fonts.map(font => font.name),
     installed,

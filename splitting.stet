@@ -8,12 +8,14 @@ pub data Run {
   font: FontId?,  // This is none if the text is undrawable.
 }
 
-// Splits `title` with the fewest font changes, using only the fonts that aren't optional. Of two
-// splits that tie, the winner has the more preferred font at the first letter where they differ.
+// Splits `title` with the fewest font changes, giving each letter a font that the pins and emoji
+// fonts allow it, and never an optional one. Of two splits that tie, the winner has the more
+// preferred font at the first letter where they differ. `language` is the title's, such as "ja" or
+// "zh-Hant", and decides which pins apply.
 //
 // A letter and its marks are never parted. If no one font has them all, they go in a run with no
 // font, which doesn't count as a change.
-pub fn Index.split(self, title: Str) -> List<Run> {
+pub fn Index.split(self, title: Str, language: Str = "") -> List<Run> {
   from title
   claim never panics
   claim terminates
@@ -24,7 +26,7 @@ pub fn Index.split(self, title: Str) -> List<Run> {
   claim result.any(run => run.font is none) == not is_complete(@fonts, title)
 
   // The shortcut never changes the answer.
-  claim if @split_by_cluster(title) returns long_way { result == long_way }
+  claim if @split_by_cluster(title, language) returns long_way { result == long_way }
 
   // No run gets a font that would show a box for a missing glyph, or goes without if one would do.
   claim every run in result {
@@ -40,7 +42,7 @@ pub fn Index.split(self, title: Str) -> List<Run> {
     run.start == 0 or not clusters.is_mark_next(title, run.start)
   }
 
-  runs = @split_in_one_font(title) else @split_by_cluster(title)
+  runs = @split_in_one_font(title) else @split_by_cluster(title, language)
   proof gaps_are_undrawable_letters(runs, @fonts, title)
   prove every other: List<Run> {
     if is_best_split(other, @fonts, title) { runs == other }
@@ -77,34 +79,32 @@ inline fn Index.split_in_one_font(self, title: Str) -> List<Run>? {
   runs
 }
 
-fn Index.split_by_cluster(self, title: Str) -> List<Run> {
+fn Index.split_by_cluster(self, title: Str, language: Str) -> List<Run> {
   from title
   claim never panics
   claim terminates
   claim joined(result) == title.bytes and is_best_split(result, @fonts, title)
 
   width = @coverage.width
-  var ends = List<Size>(), options = List<u64>()
-  var start: Size = 0
+  ends = letter_ends(title)
+  held: List<u64> = if @policy is some(policy) {
+    policy.pins.holding(self, title, ends, language)
+  } else {
+    []
+  }
+
+  var options = List<u64>(), start: Size = 0
   spec var sets: [List<u64>] = []
-  while start < title.size {
-    invariant ends.size <= letter_count(title) and start == cuts(title)[ends.size]
-    invariant sets.size == ends.size and options == sets.flat_map(set => set)
+  for done, end in ends {
+    invariant start == cuts(title)[done]
+    invariant sets.size == done and options == sets.flat_map(set => set)
     invariant every at, set in sets {
       set.size == width and are_options(set, @fonts, letter(title, at))
     }
 
-    decreases title.size - start
-
-    end = clusters.next_cut(title, start)
-    known = options.size
-    @push_options(edit options, title[start..end])
-    if @policy is some(policy) {
-      policy.keep_allowed(edit options[known..], title[start..end])
-    }
-
+    spec known = options.size
+    @push_options(edit options, title[start..end], held)
     spec sets = sets + [options[known..]]
-    ends.push(end)
     start = end
   }
 
@@ -116,12 +116,34 @@ fn Index.split_by_cluster(self, title: Str) -> List<Run> {
   join_runs(title, ends, plan)
 }
 
+fn letter_ends(title: Str) -> List<Size> {
+  claim never panics
+  claim terminates
+  claim are_ends(result, title)
+
+  var ends = List<Size>(), start: Size = 0
+  while start < title.size {
+    invariant ends.size <= letter_count(title) and start == cuts(title)[ends.size]
+    invariant every at, end in ends { end == cuts(title)[at + 1] }
+    decreases title.size - start
+
+    start = clusters.next_cut(title, start)
+    ends.push(start)
+  }
+
+  ends
+}
+
+spec fn are_ends(ends: [Size], title: Str) -> Bool {
+  ends.size == letter_count(title) and every at, end in ends { end == cuts(title)[at + 1] }
+}
+
 // `set` has just the fonts that can draw `text`.
 spec fn are_options(set: [u64], fonts: [Font], text: [u8]) -> Bool {
   every id: FontId { holds(set, id) == can_draw(fonts, id, text) }
 }
 
-inline fn Index.push_options(self, edit options: List<u64>, cluster: Str) {
+inline fn Index.push_options(self, edit options: List<u64>, cluster: Str, held: [u64]) {
   claim never panics
   claim options.size == old options.size + @coverage.width
     and options[..old options.size] == old options
@@ -130,6 +152,7 @@ inline fn Index.push_options(self, edit options: List<u64>, cluster: Str) {
   known = options.size
   options.extend(@installed)
   @coverage.narrow(edit options[known..], cluster)
+  if @policy is some(policy) { policy.keep_allowed(edit options[known..], cluster, held) }
 }
 
 // Takes where each letter of the title ends and its font, and joins neighbors that have the same

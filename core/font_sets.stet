@@ -46,6 +46,12 @@ pub fn add_all(edit fonts: [u64]) {
   fonts.fill(u64.max_value())
 }
 
+pub fn clear(edit fonts: [u64]) {
+  claim every font: Size { not holds(fonts, font) }
+
+  fonts.fill(0)
+}
+
 fn bit_of(font: Size) -> u64 { u64(1) << (font % 64) }
 
 pub fn has(fonts: [u64], font: Size) -> Bool {
@@ -121,6 +127,25 @@ pub fn most_preferred(fonts: [u64]) -> Size? {
 
   at = try fonts.find_where(word => word != 0)
   first_in_word(at, fonts[at])
+}
+
+// Returns the first font that's in both sets, of those from `from` on.
+pub fn next_shared(fonts: [u64], other: [u64], from: Size) -> Size? {
+  require fonts.size == other.size
+  claim if result is some(next) { from <= next and holds(fonts, next) and holds(other, next) }
+  claim every font: Size {
+    if from <= font and holds(fonts, font) and holds(other, font) {
+      result is some(next) and next <= font
+    }
+  }
+
+  for at in from / 64..fonts.size {
+    skipped = if at == from / 64 { bit_of(from) - 1 } else { 0 }
+    shared = fonts[at] & other[at] & ~skipped
+    if shared != 0 { return first_in_word(at, shared) }
+  }
+
+  none
 }
 
 // Returns the set's fonts, most preferred first.

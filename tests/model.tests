@@ -1,5 +1,5 @@
 // A slow, plain version of the package, which shares none of its code.
-import fontcover { Font, FontId, Gain, Missing, Report }
+import fontcover { Font, FontId, Gain, Missing, Pin, Report }
 import unicode
 
 // What HarfBuzz 6.0 hides when a font has no glyph for it. These were found by shaping every
@@ -50,9 +50,45 @@ fn is_emoji(letter: Str) -> Bool {
 
 fn is_invisible(letter: Str) -> Bool { letter.char_list().all(needs_no_glyph) }
 
-fn allowed_fonts(fonts: [Font], letter: Str) -> List<FontId> {
+fn matches(pin: Pin, language: Str) -> Bool {
+  wanted = pin.language.lower_ascii().replace("_", "-")
+  given = language.lower_ascii().replace("_", "-")
+  wanted == "" or given == wanted or given.starts_with("{wanted}-")
+}
+
+fn covers(pin: Pin, letter: Str) -> Bool {
+  first = Int(letter.char_list()[0])
+  pin.ranges.any(range => range.first <= first <= range.last)
+    and not is_emoji(letter)
+    and not is_invisible(letter)
+}
+
+data HeldPin { font: FontId, pin: Pin }
+
+fn held_pins(fonts: [Font], title: Str, language: Str) -> List<HeldPin> {
+  drawable = letters(title).filter(letter => is_drawable(fonts, letter))
+  var held = List<HeldPin>()
+  for id, font in fonts {
+    for pin in font.pins {
+      draws_all = drawable.all(letter => not covers(pin, letter) or can_draw(font, letter))
+      if matches(pin, language) and not font.is_optional and draws_all {
+        held.push(HeldPin { font: id, pin })
+      }
+    }
+  }
+
+  held
+}
+
+fn allowed_fonts(fonts: [Font], held: [HeldPin], letter: Str) -> List<FontId> {
   able = List.filled_by(fonts.size, id => Size(id)).filter(id => can_draw(fonts[id], letter))
   if is_invisible(letter) { return able }
+
+  covering = held.filter(one => covers(one.pin, letter))
+  if covering.map(one => one.pin.language.char_count()).max() is some(longest) {
+    winners = covering.filter(one => one.pin.language.char_count() == longest)
+    return able.filter(id => winners.any(one => one.font == id))
+  }
 
   suited = able.filter(id => fonts[id].is_emoji == is_emoji(letter))
   if suited.is_empty() { able } else { suited }
@@ -71,10 +107,11 @@ fn best_of(ways: [Way]) -> Way {
 }
 
 // Returns the font of each letter, by keeping the best way that ends in each font.
-pub fn letter_fonts(fonts: [Font], title: Str) -> List<FontId?> {
+pub fn letter_fonts(fonts: [Font], title: Str, language: Str) -> List<FontId?> {
+  held = held_pins(fonts, title, language)
   var ways: List<Way> = [Way { changes: 0, fonts: [] }], undrawable = List<Size>()
   for at, letter in letters(title) {
-    longer = allowed_fonts(fonts, letter).map(id => best_of(ways.map(way => way.then(id))))
+    longer = allowed_fonts(fonts, held, letter).map(id => best_of(ways.map(way => way.then(id))))
     if longer.is_empty() { undrawable.push(at) } else { ways = longer }
   }
 

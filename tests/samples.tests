@@ -1,5 +1,5 @@
 // Fonts and titles for the other tests to share.
-import fontcover { Font, Index, Range }
+import fontcover { Font, Index, Pin, Range }
 import random
 
 pub fn font(name: Str, ranges: Str) -> Font { Font { name, ranges: Range.parse_all(ranges) } }
@@ -20,8 +20,8 @@ pub fn app_index() -> Index {
   ])
 }
 
-pub fn shown(index: Index, title: Str) -> Text {
-  index.split(title)
+pub fn shown(index: Index, title: Str, language: Str = "") -> Text {
+  index.split(title, language)
     .map(run => "{if run.font is some(id) { index.names[id][..] } else { "?" }}[{run.text}]")
     .join(" ")
 }
@@ -73,7 +73,24 @@ pub fn random_fonts(edit rng: random.Rng) -> List<Font> {
   fonts
 }
 
-// Returns the same fonts, with some of them marked as emoji fonts.
+const languages: List<Text> = ["", "", "zh", "ZH", "zh-Hant", "zh_hant", "zh-Hant-TW", "zha", "ja"]
+
+pub fn random_language(edit rng: random.Rng) -> Text { languages[rng.below(languages.size)] }
+
+fn random_pin(edit rng: random.Rng) -> Pin {
+  percent_covered = rng.below(80)
+  covered = Symbol.all.filter(_ => rng.below(100) < percent_covered)
+  Pin {
+    ranges: covered.map(symbol => Range(Int(symbol.char), Int(symbol.char))),
+    language: random_language(edit rng),
+  }
+}
+
+// Returns the same fonts, with some pins and some emoji fonts. The empty fonts get pins too, so at
+// times a set of pins takes several words.
 pub fn with_random_policy(fonts: [Font], edit rng: random.Rng) -> List<Font> {
-  fonts.map(plain => Font { ..plain, is_emoji: rng.below(3) == 0 })
+  fonts.map(plain => {
+    pins = List.filled_by(rng.below(4), _ => random_pin(edit rng))
+    Font { ..plain, is_emoji: rng.below(3) == 0, pins }
+  })
 }

@@ -3,7 +3,8 @@ import random
 import sim
 import ./model
 import ./samples {
-  Symbol, app_index, font, random_fonts, random_title, shown, title_of, with_random_policy,
+  Symbol, app_index, font, random_fonts, random_language, random_title, shown, title_of,
+  with_random_policy,
 }
 
 fn in_app_fonts(title: Str) -> Text { shown(app_index(), title) }
@@ -81,8 +82,8 @@ test "a split's memory goes by its letters, however long they are" (seed: u64) {
     <= 1000 + for_each_letter * model.letters(title).size
 }
 
-fn expect_same_as_model(fonts: [Font], index: Index, title: Str) {
-  runs = index.split(title)
+fn expect_same_as_model(fonts: [Font], index: Index, title: Str, language: Str = "") {
+  runs = index.split(title, language)
   var joined = "", letters = List<Text>(), chosen = List<FontId?>()
   for at, run in runs {
     expect run.start == joined.size and not run.text.is_empty()
@@ -94,7 +95,7 @@ fn expect_same_as_model(fonts: [Font], index: Index, title: Str) {
 
   expect joined == title
   expect letters == model.letters(title)
-  expect chosen == model.letter_fonts(fonts, title)
+  expect chosen == model.letter_fonts(fonts, title, language)
 }
 
 test "random titles in random fonts are split as the model splits them" (seed: u64) {
@@ -109,7 +110,9 @@ test "with a random policy, titles are split as the model splits them" (seed: u6
   plain = random_fonts(edit rng)
   fonts = with_random_policy(plain, edit rng)
   index = Index(fonts)
-  for _ in 0..40 { expect_same_as_model(fonts, index, random_title(edit rng)) }
+  for _ in 0..40 {
+    expect_same_as_model(fonts, index, random_title(edit rng), random_language(edit rng))
+  }
 }
 
 // The model's time grows with the square of both of these sizes.
@@ -120,6 +123,7 @@ test "any text in any fonts is split as the model splits it" (
   fonts: FewFonts,
   text: ShortText,
   symbols: List<Symbol>,
+  language: ShortText,
 ) {
-  expect_same_as_model(fonts, Index(fonts), text + title_of(symbols))
+  expect_same_as_model(fonts, Index(fonts), text + title_of(symbols), language)
 }
