@@ -24,6 +24,11 @@ fn Policy.new(fonts: [Font], width: Width) -> Policy {
   Policy { emoji_fonts, text_fonts, pins: Pins(fonts) }
 }
 
+// The size of its packed tables. Languages are left out, as the fonts' names are.
+fn Policy.bytes(self) -> Int {
+  8 * (@emoji_fonts.size + @text_fonts.size) + @pins.coverage.footprint().bytes
+}
+
 // Takes the fonts that can draw `cluster`, and keeps those that it's allowed. `held` is the set
 // of pins that hold for its title.
 fn Policy.keep_allowed(self, edit options: [u64], cluster: Str, held: [u64]) {

@@ -108,8 +108,11 @@ pub fn Index.fonts_for(self, char: Char) -> List<FontId> {
   font_sets.list(@coverage.fonts_for(char))
 }
 
+// The stretches and sets are those of the fonts' ranges. The bytes include the tables for any pins
+// and emoji fonts.
 pub fn Index.footprint(self) -> Footprint {
   claim never panics
 
-  @coverage.footprint()
+  of_fonts = @coverage.footprint()
+  Footprint { ..of_fonts, bytes: of_fonts.bytes + (@policy?.bytes() else 0) }
 }

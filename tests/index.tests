@@ -1,4 +1,4 @@
-import fontcover { Index }
+import fontcover { Font, Footprint, Index, Pin, Range }
 import ./model
 import ./samples { app_index, font }
 
@@ -32,4 +32,14 @@ test "fonts with the same ranges share their stretches and sets" {
   footprint = Index(List.filled(64, latin)).footprint()
   expect footprint == Index([latin]).footprint()
   expect footprint.font_sets == 2 and footprint.bytes < 10_000
+}
+
+test "the footprint's bytes include the tables for pins and emoji fonts" {
+  latin = font("Latin", "20-7e")
+  plain = Index([latin]).footprint()
+  pinned = Index([Font { ..latin, pins: [Pin { ranges: Range.parse_all("41-5a") }] }]).footprint()
+
+  // The pin makes three stretches and two sets, with their own page directory and ASCII table.
+  for_pins = 3 * 4 + 2 * 8 + 2177 * 4 + 128 * 4
+  expect pinned == Footprint { ..plain, bytes: plain.bytes + for_pins + 2 * 8 }
 }
