@@ -1,5 +1,5 @@
 // Times the package on a made-up catalog of a million titles, with 12 fonts and with 200.
-import fontcover { Font, Index, Range }
+import fontcover { Font, Index, Pin, Range }
 import random
 
 const title_count = 1_000_000
@@ -29,6 +29,19 @@ fn make_fonts(count: Size, edit rng: random.Rng) -> List<Font> {
 
     Font { name: "{script.name} {id}", ranges, is_optional: script is :thai }
   })
+}
+
+// The first font pins the Latin letters, and each Han font pins Han for a language of its own.
+fn with_policy(take fonts: List<Font>) -> List<Font> {
+  for id in 0..fonts.size {
+    script = Script.all[id % Script.all.size]
+    ranges: List<Range> = [Range(script.first, script.last)]
+    fonts[id].is_emoji = script is :emoji
+    if id == 0 { fonts[id].pins.push(Pin { ranges }) }
+    if script is :han { fonts[id].pins.push(Pin { ranges, language: "x-{id}" }) }
+  }
+
+  fonts
 }
 
 // Six titles in ten are ASCII, three are in one script, and one has a new script for each word.
@@ -67,5 +80,10 @@ fn main() {
     report = timed("scan", () => index.scan(titles))
     Console.print("  {runs} runs, {report.incomplete_titles} incomplete titles")
     Console.print("  {index.footprint()}")
+
+    pinned = Index(with_policy(fonts))
+    pinned_runs =
+      timed("split with pins", () => titles.sum(title => pinned.split(title, "x-7").size))
+    Console.print("  {pinned_runs} runs")
   }
 }

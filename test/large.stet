@@ -1,6 +1,6 @@
 // Runs the package on inputs far larger than real ones, where work that grew faster than its input
 // would never finish.
-import fontcover { Font, Gain, Index, Range, Scanner }
+import fontcover { Font, Gain, Index, Pin, Range, Scanner }
 
 const million = 1_000_000
 
@@ -78,6 +78,44 @@ fn check_many_fonts() {
   check(index.split(title).map(run => run.font) == expected, "ten thousand fonts")
 }
 
+fn check_long_pinned_titles() {
+  language = "x".repeat(million)
+  index = Index([
+    Font { name: "Sans", ranges: Range.parse_all("61-62 2764 6771") },
+    Font {
+      name: "Brand",
+      ranges: Range.parse_all("61"),
+      pins: [Pin { ranges: Range.parse_all("61-62"), language }],
+    },
+    Font { name: "Emoji", ranges: Range.parse_all("2764"), is_emoji: true },
+  ])
+
+  title = "a東".repeat(million)
+  check(index.split(title, language + "-y").size == 2 * million, "a pin with a long language")
+  check(index.split(title + "b", language).size == 1, "a pin that fails at the last letter")
+
+  heart = "❤" + "\u{fe0f}".repeat(million)
+  check(index.split(heart).map(run => run.font) == [some(2)], "a million emoji selectors")
+  check(index.split(heart + "\u{fe0e}").map(run => run.font) == [some(0)], "a late text selector")
+}
+
+fn check_many_pins() {
+  // The second font has every other character, and a pin for each.
+  ranges = List.filled_by(10_000, n => Range(0x4e01 + 2 * n, 0x4e01 + 2 * n))
+  index = Index([
+    Font { name: "First", ranges: Range.parse_all("4e00-9fff") },
+    Font { name: "Second", ranges, pins: ranges.map(range => Pin { ranges: [range] }) },
+  ])
+
+  var title = ""
+  for n in 0..20_000 {
+    title.push_char(Char.of(u32(0x4e00 + n)) else panic("it's in Han"))
+  }
+
+  expected = List.filled_by(20_000, n => some(Size(n % 2)))
+  check(index.split(title).map(run => run.font) == expected, "ten thousand pins")
+}
+
 fn main() {
   index = Index([
     Font { name: "Latin", ranges: Range.parse_all("61 301") },
@@ -89,4 +127,6 @@ fn main() {
   check_long_chains(index)
   check_every_character(index)
   check_many_fonts()
+  check_long_pinned_titles()
+  check_many_pins()
 }
