@@ -94,6 +94,7 @@ fn Index.split_by_cluster(self, title: Str, language: Str) -> List<Run> {
   }
 
   var options = List<u64>(), start: Size = 0
+  if ends.size.checked_mul(width) is some(words) { options.reserve(words) }
   spec var sets: [List<u64>] = []
   for done, end in ends {
     invariant start == cuts(title)[done]
