@@ -7,10 +7,21 @@ type Policy {
   emoji_fonts: List<u64>,
   text_fonts: List<u64>,  // These are all the others.
   pins: Pins,
-} where text_fonts.size == emoji_fonts.size
+}
+
+spec fn Policy.is_of(self, fonts: [Font], width: Int) -> Bool {
+  @emoji_fonts.size == @text_fonts.size == width
+    and @pins.are_of(fonts)
+    and every id, font in fonts {
+      holds(@emoji_fonts, id) == font.is_emoji and holds(@text_fonts, id) == not font.is_emoji
+    }
+}
 
 fn Policy.new(fonts: [Font], width: Width) -> Policy {
   proved require fonts.size <= 64 * width
+  claim never panics
+  claim terminates
+  claim result.is_of(fonts, width)
 
   var emoji_fonts = font_sets.empty(width), text_fonts = font_sets.empty(width)
   for id, font in fonts {
@@ -32,7 +43,11 @@ fn Policy.bytes(self) -> Int {
 // Takes the fonts that can draw `cluster`, and keeps those that it's allowed. `held` is the set
 // of pins that hold for its title.
 fn Policy.keep_allowed(self, edit options: [u64], cluster: Str, held: [u64]) {
-  proved require options.size == @emoji_fonts.size
+  proved require options.size == @emoji_fonts.size == @text_fonts.size
+  proved require held.size == @pins.coverage.width and @pins.fit(options.size)
+  claim never panics
+  claim terminates
+  claim @keeps(options, old options, cluster, held)
 
   // A pin can hold even though it covers an undrawable letter, and mustn't give that one a font.
   if font_sets.is_empty(options) { return }
@@ -48,6 +63,8 @@ fn Policy.keep_allowed(self, edit options: [u64], cluster: Str, held: [u64]) {
 // Keeps just the fonts that are in `wanted`, unless that would leave none.
 fn prefer(edit options: [u64], wanted: [u64]) {
   proved require options.size == wanted.size
+  claim never panics
+  claim is_preferred(options, old options, wanted)
 
   if font_sets.overlap(options, wanted) { font_sets.intersect(edit options, wanted) }
 }

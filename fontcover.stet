@@ -10,7 +10,14 @@ pub module
 // Titles come from outside, so every guard in the package has to be proved.
 must only panic explicitly
 
-part allowing, pinning, proofs/scanning, proofs/splitting, rules, scanning, splitting
+part allowing
+part pinning
+part proofs/allowing
+part proofs/scanning
+part proofs/splitting
+part rules
+part scanning
+part splitting
 
 import ./core/clusters
 import ./core/coverage { Coverage }
@@ -54,6 +61,11 @@ pub type Index {
     holds(@installed, id) == (id < @fonts.size and not @fonts[id].is_optional)
   }
   claim every id, font in @fonts { is_credited(@coverage.fonts[id], font) }
+  claim if @policy is some(policy) {
+    policy.is_of(@fonts, @coverage.width)
+  } else {
+    have_no_policy(@fonts)
+  }
 
 spec fn is_credited(credited: [Range], font: Font) -> Bool {
   every code: Int { ranges.has_code(credited, code) == font.has(code) }

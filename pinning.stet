@@ -12,15 +12,62 @@ pub data Pin {
 // The pins of the fonts that aren't optional. They're numbered, and packed as the fonts are, so a
 // set of pins has the same form as a set of fonts.
 type Pins { entries: List<PinEntry>, coverage: Coverage }
+  claim are_copies(@entries, @coverage.fonts)
 
-type PinEntry { font: FontId, language: Text }
+type PinEntry { font: FontId, language: Text, pin: ProofOnly<Pin> }
+
+spec fn are_copies(entries: [PinEntry], covered: [List<Range>]) -> Bool {
+  entries.size == covered.size and every number, entry in entries {
+    entry.language == entry.pin.language and covered[number] == entry.pin.ranges
+  }
+}
+
+spec fn Pins.are_of(self, fonts: [Font]) -> Bool {
+  are_from(@entries, fonts)
+    and every id, font in fonts { font.is_optional or have_all(@entries, id, font.pins) }
+}
+
+spec fn are_from(entries: [PinEntry], fonts: [Font]) -> Bool {
+  every entry in entries {
+    entry.font < fonts.size
+      and not fonts[entry.font].is_optional
+      and fonts[entry.font].pins.has(entry.pin)
+  }
+}
+
+spec fn have_all(entries: [PinEntry], id: Int, pins: [Pin]) -> Bool {
+  every pin in pins {
+    any entry in entries { entry.font == id and entry.pin == pin }
+  }
+}
+
+// A set of this width has room for each pin's font.
+spec fn Pins.fit(self, width: Int) -> Bool {
+  every entry in @entries { entry.font < 64 * width }
+}
 
 fn Pins.new(fonts: [Font]) -> Pins {
+  claim never panics
+  claim terminates
+  claim result.are_of(fonts)
+
   var entries = List<PinEntry>(), covered = List<List<Range>>()
   for id, font in fonts {
+    invariant are_copies(entries, covered) and are_from(entries, fonts)
+    invariant every done in 0..id {
+      fonts[done].is_optional or have_all(entries, done, fonts[done].pins)
+    }
+
     if font.is_optional { continue }
-    for pin in font.pins {
-      entries.push(PinEntry { font: id, language: pin.language })
+    for at, pin in font.pins {
+      invariant are_copies(entries, covered) and are_from(entries, fonts)
+      invariant every done in 0..id {
+        fonts[done].is_optional or have_all(entries, done, fonts[done].pins)
+      }
+
+      invariant have_all(entries, id, font.pins[..at])
+
+      entries.push(PinEntry { font: id, language: pin.language, pin: proof_only(pin) })
       covered.push(pin.ranges)
     }
   }
@@ -30,6 +77,12 @@ fn Pins.new(fonts: [Font]) -> Pins {
 
 // Returns the set of pins that match a title's language.
 fn Pins.matching(self, language: Str) -> List<u64> {
+  claim never panics
+  claim result.size == @coverage.width
+  claim every number, entry in @entries {
+    holds(result, number) == languages.is_match(entry.pin.language, language)
+  }
+
   var found = font_sets.empty(@coverage.width)
   for number, entry in @entries {
     if languages.matches(entry.language, language) { font_sets.add(edit found, number) }
@@ -40,25 +93,66 @@ fn Pins.matching(self, language: Str) -> List<u64> {
 
 // Returns the set of pins that hold for a title, given where each of its letters ends.
 fn Pins.holding(self, index: Index, title: Str, ends: [Size], language: Str) -> List<u64> {
+  proved require @are_of(index.fonts) and are_ends(ends, title)
+  claim never panics
+  claim terminates
+  claim result.size == @coverage.width and @are_held(result, index.fonts, title, language)
+
   var held = @matching(language), having = font_sets.empty(index.coverage.width)
   var start: Size = 0
-  for end in ends {
-    cluster = title[start..end]
-    start = end
-    :plain(first) = letter_kinds.kind_of(cluster) else continue
-    covering = @coverage.fonts_for(first)
-    if font_sets.overlap(held, covering) and index.can_draw_with(edit having, cluster) {
-      @drop_unable(edit held, covering, having)
+  for done, end in ends {
+    invariant start == cuts(title)[done]
+      and held.size == @coverage.width
+      and having.size == index.coverage.width
+    invariant every number, entry in @entries {
+      holds(held, number)
+        == (languages.is_match(entry.pin.language, language) and every at in 0..done {
+          not entry.pin.is_stopped_by(index.fonts, entry.font, letter(title, at))
+        })
     }
+
+    @drop_stopped(edit held, index, title[start..end], edit having)
+    start = end
   }
 
   held
 }
 
-// Removes from `held` each of the `covering` pins whose font isn't in `having`.
-fn Pins.drop_unable(self, edit held: [u64], covering: [u64], having: [u64]) {
+// Removes from `held` each pin that covers `cluster`, if some font can draw that and the pin's
+// can't. `having` is room for a set of fonts, to save allocating one for each letter.
+fn Pins.drop_stopped(self, edit held: [u64], index: Index, cluster: Str, edit having: [u64]) {
+  proved require are_from(@entries, index.fonts)
+  proved require held.size == @coverage.width and having.size == index.coverage.width
+  claim never panics
+  claim terminates
+  claim every number, entry in @entries {
+    holds(held, number)
+      == (holds(old held, number) and not entry.pin.is_stopped_by(index.fonts, entry.font, cluster))
+  }
+
+  :plain(first) = letter_kinds.kind_of(cluster) else return
+  covering = @coverage.fonts_for(first)
+  prove every number, entry in @entries { holds(covering, number) == entry.pin.covers(cluster) }
+  if not font_sets.overlap(held, covering) or not index.can_draw_with(edit having, cluster) {
+    return
+  }
+
+  proof index_agrees(index, cluster)
+  prove every number, entry in @entries {
+    entry.pin.is_stopped_by(index.fonts, entry.font, cluster)
+      == (holds(covering, number) and not holds(having, entry.font))
+  }
+
   var from: Size = 0
   while font_sets.next_shared(held, covering, from) is some(number) {
+    invariant every other, entry in @entries {
+      holds(held, other)
+        == (holds(old held, other)
+          and not (other < from and holds(covering, other) and not holds(having, entry.font)))
+    }
+
+    decreases @entries.size - from
+
     if not font_sets.has(having, @entries[number].font) { font_sets.remove(edit held, number) }
     from = number + 1
   }
@@ -67,9 +161,32 @@ fn Pins.drop_unable(self, edit held: [u64], covering: [u64], having: [u64]) {
 // Sets `options` to the fonts of the `held` pins that have `first` and the longest language. If no
 // such pin has it, this returns false and changes nothing.
 fn Pins.apply(self, edit options: [u64], held: [u64], first: Char) -> Bool {
+  proved require held.size == @coverage.width and @fit(options.size)
+  claim never panics
+  claim terminates
+  claim result == any number: Size { @applies(number, held, Int(first)) }
+  claim if result {
+    any longest: Size { @give(options, held, Int(first), longest, @entries.size) }
+  } else {
+    options == old options
+  }
+
   covering = @coverage.fonts_for(first)
+  prove every number: Size {
+    @applies(number, held, Int(first)) == (holds(held, number) and holds(covering, number))
+  }
+
   var from: Size = 0, longest = -1
   while font_sets.next_shared(held, covering, from) is some(number) {
+    invariant longest >= -1 and from <= @entries.size
+    invariant if longest >= 0 {
+      @give(options, held, Int(first), longest, from)
+    } else {
+      from == 0 and options == old options
+    }
+
+    decreases @entries.size - from
+
     entry = @entries[number]
     if entry.language.size > longest {
       font_sets.clear(edit options)
@@ -80,5 +197,6 @@ fn Pins.apply(self, edit options: [u64], held: [u64], first: Char) -> Bool {
     from = number + 1
   }
 
+  prove if longest >= 0 { @give(options, held, Int(first), longest, @entries.size) }
   longest >= 0
 }

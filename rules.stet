@@ -31,11 +31,100 @@ pub spec fn letter(title: Str, at: Int) -> [u8] {
   if 0 <= at < letter_count(title) { title.bytes[cuts(title)[at]..cuts(title)[at + 1]] } else { [] }
 }
 
-// `plan` gives each letter a font that can draw it, or none if there's no such font.
-pub spec fn is_plan(fonts: [Font], title: Str, plan: [FontId?]) -> Bool {
+pub spec fn Pin.covers(self, text: [u8]) -> Bool {
+  opaque
+
+  utf8_chars(text).first() is some(code)
+    and ranges.has_code(@ranges, code)
+    and not letter_kinds.is_emoji(text)
+    and not letter_kinds.is_invisible(text)
+}
+
+// A pin of the font `id` holds for the title.
+pub spec fn Pin.holds_for(self, fonts: [Font], id: Int, title: Str, language: Str) -> Bool {
+  opaque
+
+  0 <= id < fonts.size
+    and not fonts[id].is_optional
+    and languages.is_match(@language, language)
+    and every at in 0..letter_count(title) { not @is_stopped_by(fonts, id, letter(title, at)) }
+}
+
+pub spec fn Pin.is_stopped_by(self, fonts: [Font], id: Int, text: [u8]) -> Bool {
+  opaque
+
+  @covers(text) and is_drawable(fonts, text) and not can_draw(fonts, id, text)
+}
+
+// The font has a pin that holds for the title, covers its letter `text`, and has a language of this
+// length.
+pub spec fn is_pinned(
+  fonts: [Font],
+  id: Int,
+  title: Str,
+  language: Str,
+  text: [u8],
+  length: Int,
+) -> Bool {
+  opaque
+
+  0 <= id < fonts.size and any pin in fonts[id].pins {
+    pin.holds_for(fonts, id, title, language) and pin.covers(text) and pin.language.size == length
+  }
+}
+
+// It's an emoji font and `text` is an emoji, or neither is, and it can draw `text`.
+pub spec fn suits(fonts: [Font], id: Int, text: [u8]) -> Bool {
+  can_draw(fonts, id, text) and fonts[id].is_emoji == letter_kinds.is_emoji(text)
+}
+
+pub spec fn has_pin(fonts: [Font], title: Str, language: Str, text: [u8]) -> Bool {
+  opaque
+
+  any id: FontId {
+    any length: Size { is_pinned(fonts, id, title, language, text, length) }
+  }
+}
+
+pub spec fn has_longest_pin(fonts: [Font], id: Int, title: Str, language: Str, text: [u8]) -> Bool {
+  opaque
+
+  any longest: Size {
+    is_pinned(fonts, id, title, language, text, longest) and every other: FontId {
+      every length: Size {
+        if is_pinned(fonts, other, title, language, text, length) { length <= longest }
+      }
+    }
+  }
+}
+
+// The title's letter `text` is allowed the font.
+pub spec fn is_allowed(fonts: [Font], id: Int, title: Str, language: Str, text: [u8]) -> Bool {
+  opaque
+
+  claim if result { can_draw(fonts, id, text) }
+
+  if not can_draw(fonts, id, text) { return false }
+  if letter_kinds.is_invisible(text) { return true }
+  if has_pin(fonts, title, language, text) {
+    return has_longest_pin(fonts, id, title, language, text)
+  }
+
+  suits(fonts, id, text) or every other in 0..fonts.size { not suits(fonts, other, text) }
+}
+
+// None of the app's fonts is an emoji font or has a pin.
+pub spec fn have_no_policy(fonts: [Font]) -> Bool {
+  every font in fonts {
+    font.is_optional or (not font.is_emoji and font.pins.size == 0)
+  }
+}
+
+// `plan` gives each letter a font that it's allowed, or none if no font can draw it.
+pub spec fn is_plan_in(fonts: [Font], title: Str, plan: [FontId?], language: Str) -> Bool {
   plan.size == letter_count(title) and every at, choice in plan {
     if choice is some(id) {
-      can_draw(fonts, id, letter(title, at))
+      is_allowed(fonts, id, title, language, letter(title, at))
     } else {
       not is_drawable(fonts, letter(title, at))
     }
@@ -43,9 +132,9 @@ pub spec fn is_plan(fonts: [Font], title: Str, plan: [FontId?]) -> Bool {
 }
 
 // No other plan has fewer font changes, or has as few and wins the tie.
-pub spec fn is_best_plan(fonts: [Font], title: Str, plan: [FontId?]) -> Bool {
-  is_plan(fonts, title, plan) and every other: List<FontId?> {
-    if is_plan(fonts, title, other) { plans.is_as_good(plan, other) }
+pub spec fn is_best_plan_in(fonts: [Font], title: Str, plan: [FontId?], language: Str) -> Bool {
+  is_plan_in(fonts, title, plan, language) and every other: List<FontId?> {
+    if is_plan_in(fonts, title, other, language) { plans.is_as_good(plan, other) }
   }
 }
 
@@ -82,8 +171,22 @@ pub spec fn plan_of(runs: [Run], title: Str) -> [FontId?] {
   cuts(title)[..letter_count(title)].map(cut => font_at(runs, cut))
 }
 
+pub spec fn is_best_split_in(runs: [Run], fonts: [Font], title: Str, language: Str) -> Bool {
+  are_runs_of(runs, title, title.size)
+    and is_best_plan_in(fonts, title, plan_of(runs, title), language)
+}
+
+// These three are for a title with no language.
+pub spec fn is_plan(fonts: [Font], title: Str, plan: [FontId?]) -> Bool {
+  is_plan_in(fonts, title, plan, "")
+}
+
+pub spec fn is_best_plan(fonts: [Font], title: Str, plan: [FontId?]) -> Bool {
+  is_best_plan_in(fonts, title, plan, "")
+}
+
 pub spec fn is_best_split(runs: [Run], fonts: [Font], title: Str) -> Bool {
-  are_runs_of(runs, title, title.size) and is_best_plan(fonts, title, plan_of(runs, title))
+  is_best_split_in(runs, fonts, title, "")
 }
 
 // The runs' texts, end to end.

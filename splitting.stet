@@ -20,7 +20,7 @@ pub fn Index.split(self, title: Str, language: Str = "") -> List<Run> {
   claim never panics
   claim terminates
   claim joined(result) == title.bytes
-  claim is_best_split(result, @fonts, title)
+  claim is_best_split_in(result, @fonts, title, language)
 
   // A title has an undrawable run just if a scan would count it as incomplete.
   claim result.any(run => run.font is none) == not is_complete(@fonts, title)
@@ -42,12 +42,12 @@ pub fn Index.split(self, title: Str, language: Str = "") -> List<Run> {
     run.start == 0 or not clusters.is_mark_next(title, run.start)
   }
 
-  runs = @split_in_one_font(title) else @split_by_cluster(title, language)
-  proof gaps_are_undrawable_letters(runs, @fonts, title)
+  runs = @split_in_one_font(title, language) else @split_by_cluster(title, language)
+  proof gaps_are_undrawable_letters(runs, @fonts, title, language)
   prove every other: List<Run> {
-    if is_best_split(other, @fonts, title) { runs == other }
+    if is_best_split_in(other, @fonts, title, language) { runs == other }
   } by {
-    best_split_is_unique(runs, other, @fonts, title)
+    best_split_is_unique(runs, other, @fonts, title, language)
   }
 
   prove every at, run in runs {
@@ -57,25 +57,26 @@ pub fn Index.split(self, title: Str, language: Str = "") -> List<Run> {
       not is_drawable(@fonts, run.text)
     }
   } by {
-    run_is_sound(runs, @fonts, title, at)
+    run_is_sound(runs, @fonts, title, language, at)
   }
 
   runs
 }
 
-// Most titles fit one font, and then it doesn't matter where their clusters are.
-inline fn Index.split_in_one_font(self, title: Str) -> List<Run>? {
+// Most titles fit one font, and then it doesn't matter where their clusters are, unless
+// there's a policy that may not allow one of them that font.
+inline fn Index.split_in_one_font(self, title: Str, language: Str) -> List<Run>? {
   from title
   claim never panics
   claim if result is some(runs) {
-    joined(runs) == title.bytes and is_best_split(runs, @fonts, title)
+    joined(runs) == title.bytes and is_best_split_in(runs, @fonts, title, language)
   }
 
   if title.is_empty() { return some([]) }
   if @policy is not none { return none }
   font = try @coverage.best_for_all(@installed, title)
   runs: List<Run> = [Run { text: title, start: 0, font }]
-  proof one_font_is_best(@fonts, title, plan_of(runs, title), font)
+  proof one_font_is_best(@fonts, title, language, plan_of(runs, title), font)
   runs
 }
 
@@ -83,7 +84,7 @@ fn Index.split_by_cluster(self, title: Str, language: Str) -> List<Run> {
   from title
   claim never panics
   claim terminates
-  claim joined(result) == title.bytes and is_best_split(result, @fonts, title)
+  claim joined(result) == title.bytes and is_best_split_in(result, @fonts, title, language)
 
   width = @coverage.width
   ends = letter_ends(title)
@@ -100,11 +101,29 @@ fn Index.split_by_cluster(self, title: Str, language: Str) -> List<Run> {
     invariant start == cuts(title)[done]
     invariant sets.size == done and options == sets.flat_map(set => set)
     invariant every at, set in sets {
-      set.size == width and are_options(set, @fonts, letter(title, at))
+      set.size == width and are_allowed(set, @fonts, title, language, letter(title, at))
     }
 
-    spec known = options.size
-    @push_options(edit options, title[start..end], held)
+    known = options.size
+    cluster = title[start..end]
+    @push_options(edit options, cluster)
+    spec able = options[known..]
+    if @policy is some(policy) {
+      policy.keep_allowed(edit options[known..], cluster, held)
+      proof kept_fonts_are_allowed(
+        policy,
+        @fonts,
+        title,
+        language,
+        done,
+        held,
+        able,
+        options[known..],
+      )
+    } else {
+      proof no_policy_allows_all(@fonts, title, language, cluster)
+    }
+
     spec sets = sets + [options[known..]]
     start = end
   }
@@ -113,7 +132,7 @@ fn Index.split_by_cluster(self, title: Str, language: Str) -> List<Run> {
   spec pieces = planner.Pieces.of(options, width)
   prove pieces.count == letter_count(title)
   plan = planner.choose_fonts(options, width)
-  proof best_for_pieces_is_best(pieces, @fonts, title, plan)
+  proof best_for_pieces_is_best(pieces, @fonts, title, language, plan)
   join_runs(title, ends, plan)
 }
 
@@ -144,7 +163,17 @@ spec fn are_options(set: [u64], fonts: [Font], text: [u8]) -> Bool {
   every id: FontId { holds(set, id) == can_draw(fonts, id, text) }
 }
 
-inline fn Index.push_options(self, edit options: List<u64>, cluster: Str, held: [u64]) {
+// `set` has just the fonts that the title's letter `text` is allowed, and has some if it's
+// drawable.
+spec fn are_allowed(set: [u64], fonts: [Font], title: Str, language: Str, text: [u8]) -> Bool {
+  opaque
+
+  (every id: FontId {
+    holds(set, id) == is_allowed(fonts, id, title, language, text)
+  }) and is_drawable(fonts, text) == any id: FontId { holds(set, id) }
+}
+
+inline fn Index.push_options(self, edit options: List<u64>, cluster: Str) {
   claim never panics
   claim options.size == old options.size + @coverage.width
     and options[..old options.size] == old options
@@ -153,15 +182,13 @@ inline fn Index.push_options(self, edit options: List<u64>, cluster: Str, held: 
   known = options.size
   options.extend(@installed)
   @coverage.narrow(edit options[known..], cluster)
-  if @policy is some(policy) { policy.keep_allowed(edit options[known..], cluster, held) }
 }
 
 // Takes where each letter of the title ends and its font, and joins neighbors that have the same
 // one.
 fn join_runs(title: Str, ends: [Size], fonts: [FontId?]) -> List<Run> {
   from title
-  proved require ends.size == fonts.size == letter_count(title)
-  proved require every at, end in ends { end == cuts(title)[at + 1] }
+  proved require are_ends(ends, title) and fonts.size == ends.size
   claim never panics
   claim joined(result) == title.bytes and are_runs_of(result, title, title.size)
   claim plan_of(result, title) == fonts

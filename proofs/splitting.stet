@@ -50,19 +50,25 @@ proof fn can_draw_by_letters(fonts: [Font], id: Int, title: Str) {
 }
 
 // If some font can draw the whole title, the best plan is the most preferred such font throughout.
-proof fn one_font_is_best(fonts: [Font], title: Str, plan: [FontId?], best: FontId) {
-  require title.size > 0 and can_draw(fonts, best, title)
+proof fn one_font_is_best(fonts: [Font], title: Str, language: Str, plan: [FontId?], best: FontId) {
+  require have_no_policy(fonts) and title.size > 0 and can_draw(fonts, best, title)
   require every id: FontId {
     if can_draw(fonts, id, title) { best <= id }
   }
 
   require plan.size == letter_count(title) and every font in plan { font == best }
-  claim is_best_plan(fonts, title, plan)
+  claim is_best_plan_in(fonts, title, plan, language)
 
   can_draw_by_letters(fonts, best, title)
+  prove every at in 0..letter_count(title) {
+    is_allowed(fonts, best, title, language, letter(title, at))
+  } by {
+    no_policy_allows_all(fonts, title, language, letter(title, at))
+  }
+
   plans.steady_plan(plan, best)
   prove every other: List<FontId?> {
-    if is_plan(fonts, title, other) { plans.is_as_good(plan, other) }
+    if is_plan_in(fonts, title, other, language) { plans.is_as_good(plan, other) }
   } by {
     if other[0] is some(rival) {
       plans.steady_plan(other, rival)
@@ -77,6 +83,7 @@ proof fn best_for_pieces_is_best(
   pieces: planner.Pieces,
   fonts: [Font],
   title: Str,
+  language: Str,
   plan: [FontId?],
 ) {
   require pieces.count == letter_count(title)
@@ -84,15 +91,15 @@ proof fn best_for_pieces_is_best(
     and fonts.size <= Size.max_items()
   require every at in 0..pieces.count {
     every id: FontId {
-      pieces.allows(at, id) == can_draw(fonts, id, letter(title, at))
+      pieces.allows(at, id) == is_allowed(fonts, id, title, language, letter(title, at))
     }
   }
 
-  claim is_best_plan(fonts, title, plan)
-
-  prove every at in 0..pieces.count {
+  require every at in 0..pieces.count {
     pieces.is_undrawable(at) == not is_drawable(fonts, letter(title, at))
   }
+
+  claim is_best_plan_in(fonts, title, plan, language)
 }
 
 // A byte that's inside a run has that run's font.
@@ -108,8 +115,8 @@ proof fn font_inside_run(runs: [Run], title: Str, end: Int, at: Int, offset: Int
   }
 }
 
-proof fn run_is_sound(runs: [Run], fonts: [Font], title: Str, at: Int) {
-  require is_best_split(runs, fonts, title) and 0 <= at < runs.size
+proof fn run_is_sound(runs: [Run], fonts: [Font], title: Str, language: Str, at: Int) {
+  require is_best_split_in(runs, fonts, title, language) and 0 <= at < runs.size
   claim if runs[at].font is some(id) {
     can_draw(fonts, id, runs[at].text)
   } else {
@@ -134,8 +141,9 @@ proof fn run_is_sound(runs: [Run], fonts: [Font], title: Str, at: Int) {
 }
 
 // The rules allow only one split of a title.
-proof fn best_split_is_unique(runs: [Run], other: [Run], fonts: [Font], title: Str) {
-  require is_best_split(runs, fonts, title) and is_best_split(other, fonts, title)
+proof fn best_split_is_unique(runs: [Run], other: [Run], fonts: [Font], title: Str, language: Str) {
+  require is_best_split_in(runs, fonts, title, language)
+    and is_best_split_in(other, fonts, title, language)
   claim runs == other
 
   plans.equal_plans_tie(plan_of(runs, title), plan_of(other, title))
@@ -173,8 +181,8 @@ proof fn run_is_no_shorter(runs: [Run], other: [Run], title: Str, at: Int) {
 }
 
 // A letter has no font just if it's in a run that has none.
-proof fn gaps_are_undrawable_letters(runs: [Run], fonts: [Font], title: Str) {
-  require is_best_split(runs, fonts, title)
+proof fn gaps_are_undrawable_letters(runs: [Run], fonts: [Font], title: Str, language: Str) {
+  require is_best_split_in(runs, fonts, title, language)
   claim runs.any(run => run.font is none) == not is_complete(fonts, title)
 
   if runs.find_where(run => run.font is none) is some(at) {
