@@ -1,6 +1,10 @@
 // Rules that tie several of the package's calls together.
 
-import ./fontcover { Font, Gain, Index, count_completed, count_incomplete, is_complete, with_added }
+import ./fontcover {
+  Font, Gain, Index, can_draw, completes, count_completed, count_incomplete, is_complete,
+  is_drawable, is_missing, letter, plan_of, titles_with_char, titles_with_combination, with_added,
+}
+import ./core/letter_kinds
 
 // If a scan says that a font would complete some number of titles, then once that font is added,
 // exactly that many fewer titles are split with an undrawable run.
@@ -36,5 +40,118 @@ proof fn gain_is_the_difference(fonts: [Font], id: Int, titles: [Text]) {
 
   prove every title in titles {
     if is_complete(fonts, title) { is_complete(with_added(fonts, id), title) }
+  }
+}
+
+// The two lists may differ in their pins and their emoji fonts.
+spec fn are_same_fonts(fonts: [Font], others: [Font]) -> Bool {
+  fonts.size == others.size and every id, font in fonts {
+    font.ranges == others[id].ranges and font.is_optional == others[id].is_optional
+  }
+}
+
+// Pins, languages and emoji fonts never change which letters are undrawable.
+pub proof fn policy_changes_no_gap(
+  fonts: [Font],
+  others: [Font],
+  title: Str,
+  language: Str,
+  other_language: Str,
+) {
+  require are_same_fonts(fonts, others)
+  claim have_same_gaps(
+    plan_of(Index(fonts).split(title, language), title),
+    plan_of(Index(others).split(title, other_language), title),
+  )
+
+  same_fonts_draw_alike(fonts, others, title)
+}
+
+spec fn have_same_gaps(plan: [Size?], other: [Size?]) -> Bool {
+  plan.size == other.size and every at, font in plan { (font is none) == (other[at] is none) }
+}
+
+// Nor do they change a scan: all of its report is just as right for the other fonts.
+pub proof fn policy_changes_no_scan(fonts: [Font], others: [Font], titles: [Str]) {
+  require are_same_fonts(fonts, others)
+  claim Index(fonts).scan(titles).has_right_counts(others, titles)
+  claim Index(fonts).scan(titles).lists_what_is_missing(others, titles)
+
+  same_fonts_count_alike(fonts, others, 0, titles)
+  prove every id in 0..fonts.size {
+    count_completed(fonts, id, titles) == count_completed(others, id, titles)
+  } by {
+    same_fonts_count_alike(fonts, others, id, titles)
+  }
+
+  prove every char: Char {
+    titles_with_char(fonts, titles, char) == titles_with_char(others, titles, char)
+  } by {
+    same_fonts_miss_alike(fonts, others, titles, char, [])
+  }
+
+  prove every text: Text {
+    titles_with_combination(fonts, titles, text) == titles_with_combination(others, titles, text)
+  } by {
+    same_fonts_miss_alike(fonts, others, titles, ' ', text)
+  }
+}
+
+// Whatever is pinned, nobody sees a text font's black heart if an emoji font has the red one.
+pub proof fn emoji_keep_their_color(
+  fonts: [Font],
+  title: Str,
+  language: Str,
+  at: Size,
+  color: Size,
+) {
+  require letter_kinds.is_emoji(letter(title, at))
+  require can_draw(fonts, color, letter(title, at)) and fonts[color].is_emoji
+  claim plan_of(Index(fonts).split(title, language), title)[at] is some(id) and fonts[id].is_emoji
+
+  letter_kinds.emoji_are_visible(letter(title, at))
+}
+
+proof fn same_fonts_draw_alike(fonts: [Font], others: [Font], title: Str) {
+  require are_same_fonts(fonts, others)
+  claim every at: Size {
+    is_drawable(fonts, letter(title, at)) == is_drawable(others, letter(title, at))
+  }
+
+  claim is_complete(fonts, title) == is_complete(others, title)
+}
+
+proof fn same_fonts_count_alike(fonts: [Font], others: [Font], id: Int, titles: [Text]) {
+  require are_same_fonts(fonts, others)
+  claim count_incomplete(fonts, titles) == count_incomplete(others, titles)
+  claim count_completed(fonts, id, titles) == count_completed(others, id, titles)
+
+  prove every title in titles {
+    is_complete(fonts, title) == is_complete(others, title)
+      and completes(fonts, id, title) == completes(others, id, title)
+  } by {
+    same_fonts_draw_alike(fonts, others, title)
+    same_fonts_draw_alike(with_added(fonts, id), with_added(others, id), title)
+  }
+}
+
+proof fn same_fonts_miss_alike(
+  fonts: [Font],
+  others: [Font],
+  titles: [Text],
+  char: Char,
+  text: [u8],
+) {
+  require are_same_fonts(fonts, others)
+  claim titles_with_char(fonts, titles, char) == titles_with_char(others, titles, char)
+  claim titles_with_combination(fonts, titles, text)
+    == titles_with_combination(others, titles, text)
+  decreases titles.size
+
+  prove is_drawable(fonts, text) == is_drawable(others, text)
+  prove every code: Int { is_missing(fonts, code) == is_missing(others, code) }
+
+  if titles.size > 0 {
+    same_fonts_miss_alike(fonts, others, titles[..titles.size - 1], char, text)
   }
 }

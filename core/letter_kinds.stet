@@ -32,6 +32,11 @@ spec fn has_emoji_sign(codes: [Int]) -> Bool {
   }
 }
 
+pub proof fn emoji_are_visible(letter: [u8]) {
+  require is_emoji(letter)
+  claim not is_invisible(letter)
+}
+
 pub fn kind_of(letter: Str) -> Kind {
   claim never panics
   claim (result is :invisible) == is_invisible(letter)
