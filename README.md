@@ -1,5 +1,5 @@
 # fontcover
-A compact index of which fonts can draw which characters. It splits a song title into runs with the fewest font changes, and never parts a letter from its accents. It also scans a catalog for missing characters, and says which optional font would complete the most titles.
+A compact index of which fonts can draw which characters. It splits a song title into runs with the fewest font changes, and never parts a letter from its accents. Designers can pin letters to fonts, by language, and name their emoji fonts. It also scans a catalog for missing characters, and says which optional font would complete the most titles.
 
 Add it to a program with `stet add DIR music/fontcover`, where DIR is this folder.
 
@@ -35,19 +35,69 @@ Korean would complete 2 titles
 
 demo/main.stet is a longer example. To run it: `stet build demo/main.stet -o tmp/demo && tmp/demo`.
 
+## Pins, languages and emoji fonts
+The fewest changes alone can give a title a black heart, an emoji font's digits or the wrong country's letter shapes. To prevent that, mark your emoji fonts, pin letters to the fonts that should draw them, and give `split` the title's language.
+
+```stet
+import music/fontcover { Font, Index, Pin, Range }
+
+fn show(index: Index, title: Str, language: Str = "") {
+  runs = index.split(title, language).map(run => {
+    name: Str = if run.font is some(font) { index.names[font] } else { "undrawable" }
+    "{name}[{run.text}]"
+  })
+
+  Console.print(runs.join(" "))
+}
+
+fn main() {
+  latin = Pin { ranges: Range.parse_all("41-5a 61-7a c0-24f") }  // This leaves out the space.
+  kanji = Pin { ranges: Range.parse_all("4e00-9fff"), language: "ja" }
+  index = Index([
+    Font { name: "Brand", ranges: Range.parse_all("20-7e a0-17f"), pins: [latin] },
+    Font { name: "Sans", ranges: Range.parse_all("20-7e a0-24f 300-36f 2764") },
+    Font { name: "Chinese", ranges: Range.parse_all("20-7e 4e00-9fff") },
+    Font { name: "Japanese", ranges: Range.parse_all("20-7e 3040-30ff 4e00-9fff"), pins: [kanji] },
+    Font { name: "Emoji", ranges: Range.parse_all("20 30-39 2764 1f389"), is_emoji: true },
+  ])
+
+  show(index, "東京 (Live)")
+  show(index, "東京 (Live)", "ja-JP")
+  show(index, "I ❤\u{fe0f} NY")
+  show(index, "22 🎉")
+  show(index, "Sơn Tùng")  // Brand lacks ơ, so its pin is ignored for this title.
+}
+```
+```text
+Chinese[東京] Brand[ (Live)]
+Japanese[東京] Brand[ (Live)]
+Brand[I ] Emoji[❤️] Brand[ NY]
+Brand[22 ] Emoji[🎉]
+Sans[Sơn Tùng]
+```
+
+To run it: `stet run demo/pins.stet`.
+
+- **Leave spaces out of a pin.** A pin that has the space takes it from other scripts' phrases too, so a Latin pin of `20-7e` would change font on both sides of every space in an Arabic title.
+- **A pin holds for a whole title or not at all.** If its font lacks a letter that it covers, and another font can draw that letter, the pin is ignored for that title. Each pin is judged alone, and an optional font's pins do nothing.
+- **The longest language wins.** A pin for "zh" applies to titles in "zh" and "zh-Hant", but gives way to one for "zh-Hant". A pin with no language applies to every title. ASCII case is ignored, and "_" is read as "-".
+- **Emoji go to the emoji fonts,** whatever is pinned, and other letters avoid those fonts unless they're pinned there. If no font of the right kind can draw a letter, it gets one that can.
+
+None of this changes which letters are undrawable, or what a scan reports. `is_emoji`, `pins` and the language may all be left out, but a pattern that takes a `Font` apart has to name the two fields or end with `..`.
+
 ## Calls
 | Call | What it does |
 |-|-|
 | `Range(first, last)` | Makes a range of code points that includes both ends, or fails with `InvalidRange`. |
 | `Range.parse_all(text)` | Reads a font's ranges as `fc-query -i 0 -f '%{charset}\n' font.ttf` prints them, or fails with `InvalidRange`. Keep the `-i`, which picks one face, and the `\n`. Without them, a file's faces are run together, which can read as a much larger range. |
 | `Index(fonts)` | Builds the index, for any number of fonts. A font's id is its position in this list. |
-| `index.split(title)` | Returns the runs. Each has its `text`, its `start` in bytes, and its `font`, which is none if it's undrawable. |
+| `index.split(title, language)` | Returns the runs. The language may be left out. Each run has its `text`, its `start` in bytes, and its `font`, which is none if it's undrawable. |
 | `index.scan(titles)` | Returns a `Report` of the missing characters, the letters whose marks are only in other fonts, and how many titles each optional font would complete. |
 | `Scanner(index)` | Does the same for a catalog that isn't all in memory, with `add(title)` and `report()`. |
 | `index.fonts_for(char)` | Lists the fonts that can draw a character, including optional ones. |
-| `index.footprint()` | Says how large the index's tables are. |
+| `index.footprint()` | Says how large the index's tables are. Its `bytes` include the tables for pins and emoji fonts, and its two counts don't. |
 
-A split never uses an optional font. If two splits tie, the winner has the more preferred font at the first letter where they differ. NOTES.md has the finer rules.
+A split never uses an optional font. It has the fewest changes that the pins and emoji fonts allow. If two splits tie, the winner has the more preferred font at the first letter where they differ. NOTES.md has the finer rules.
 
 ## Size and speed
 The index is one sorted list of 4-byte boundaries. Each begins a stretch of code points and names a set of fonts, and each distinct set is stored once, at a bit for each font. There's also a fixed 9 KB to speed up lookups. Splitting takes time in proportion to the title's length.
@@ -59,8 +109,12 @@ bench/main.stet times a million made-up titles, of which 60% are ASCII and 10% m
 | 12 | 27,000 | 44 KB | 1 ms | 0.18 s | 0.15 s |
 | 200 | 524,000 | 718 KB | 31 ms | 0.26 s | 0.22 s |
 
+Those fonts have no pins or emoji fonts, so a title that fits one font takes a shortcut. With either, every title is split letter by letter, and the benchmark's splits take about seven times as long.
+
+Pins have a second table like the fonts', with its own 9 KB and a bit for each pin in each distinct set. So a thousand pins of one character each take 0.15 MB, 10,000 take 13 MB, and 50,000 take 313 MB. A letter also takes about 10 ns for each matching pin that covers it.
+
 ## What's proved and what's tested
-These are proved for any fonts and any titles. rules.stet defines the words that the claims use, in terms of the fonts that you gave, and `stet prove --list-claims` prints the claims.
+These are proved for any fonts, pins, titles and languages. rules.stet defines the words that the claims use, in terms of the fonts that you gave, and `stet prove --list-claims` prints the claims.
 
 **The index**
 - It lists exactly the fonts whose ranges have a character, in order of preference. Every font counts as having the invisible characters, which NOTES.md describes. Its boundaries, page directory, ASCII table and sets all agree with the ranges.
@@ -70,28 +124,32 @@ These are proved for any fonts and any titles. rules.stet defines the words that
 - The runs, joined together, are exactly the title. Each run's text is what the title has at its `start`. No run is empty, and neighbors never have the same font.
 - Every run begins with a whole letter, so a letter and its marks share a font or are undrawable together. No run after the first begins with a mark, even behind invisible characters.
 - A run's font isn't optional, and has every character of the run. A letter is undrawable just if no such font has all of it.
-- No other choice of fonts for the letters has fewer changes. Of those that have as few, this one has the more preferred font at the first letter where they differ.
+- Every drawable letter gets a font that it's allowed, by the rules for pins, languages and emoji in NOTES.md. In particular, an emoji gets an emoji font if one can draw it.
+- No other choice of allowed fonts for the letters has fewer changes. Of those that have as few, this one has the more preferred font at the first letter where they differ.
 - These rules allow only one answer, so the shortcut for a title that fits one font gives the same runs as the long way.
+- Pins, languages and emoji fonts never change which letters are undrawable. With no pins and no emoji fonts, a letter is allowed every font that can draw it, in any language.
 
 **A scan,** by `index.scan` or a `Scanner`
 - It counts as incomplete just the titles whose split has an undrawable run.
 - It lists each optional font once, with the greatest gain first and ties by preference, and `best_gain` gives the best of them if that completes any title, even after you've reordered them.
 - Adding a font completes exactly as many titles as its gain says. proved.stet shows this by building the new index and splitting every title again.
 - It lists just the missing characters and combinations, worst first, each with the right number of titles and the first of them.
+- Pins and emoji fonts change none of those counts and lists.
 
 **No panics**
-- No fonts, ranges or titles can make one of the calls above panic, and building, splitting and scanning always finish. The one exception is that a `Scanner` panics after 2^63 - 1 titles. Some guards are still compiled in, but each is proved never to fail.
+- No fonts, ranges, pins, languages or titles can make one of the calls above panic, and building, splitting and scanning always finish. The one exception is that a `Scanner` panics after 2^63 - 1 titles. Some guards are still compiled in, but each is proved never to fail.
 
 ### Where the proofs stop
-- **Memory and time.** Running out of memory isn't covered. While a title that no one font can draw is being split, it takes about 32 bytes for each letter, and 8 more for every 64 fonts, as well as its runs. A million letters, each in its own run, took 60 MB with 12 fonts, and 1.2 GB with 10,000. So limit the size of a title from outside, as you would any input. A `Scanner` keeps each distinct missing character and combination, and a million of them took 150 MB, with the report.
+- **Memory and time.** Running out of memory isn't covered. While a title is being split letter by letter, it takes about 32 bytes for each letter, and 8 more for every 64 fonts, as well as its runs. A million letters, each in its own run, took 60 MB with 12 fonts, and 1.2 GB with 10,000. So limit the size of a title from outside, as you would any input. A `Scanner` keeps each distinct missing character and combination, and a million of them took 150 MB, with the report.
 - **The renderer.** Which characters need no glyph, and that a mark attaches across them, is how HarfBuzz 6.0 behaves. A test compares every character with a list that was measured there. No other renderer has been tried.
-- **Unicode.** What's a grapheme, a mark or a default ignorable is whatever Stet's Unicode library says. The proofs take that library's claims and std's as given, including a few that their authors only assume.
+- **Unicode.** What's a grapheme, a mark or a default ignorable, and which characters have the two emoji properties, is whatever Stet's Unicode library says. The proofs take that library's claims and std's as given, including a few that their authors only assume.
 
 ### Only tested
 - **Which ranges `Range.parse_all` reads** from a text, and which texts it refuses.
+- **That the two tables of emoji properties are the Unicode library's.** A test compares them at every character.
 - **The numbers in `index.footprint()`,** and that equal sets and touching ranges are stored once.
-- **That time grows in proportion to the input.** test/large.stet runs titles of millions of characters, including single letters of that size, and 10,000 fonts.
+- **That time grows in proportion to the input.** test/large.stet runs titles of millions of characters, including single letters of that size, 10,000 fonts and 10,000 pins.
 
-Splits and scans are also compared with a plain model, on random fonts and titles, which would catch a slip in the claims' own definitions. Each of Unicode's marks is tried after a letter.
+Splits and scans are also compared with a plain model, on random fonts, pins, languages and titles, which would catch a slip in the claims' own definitions. Each of Unicode's marks is tried after a letter.
 
 An app that may not panic proves this package's claims again when it's released. slow/importer.sh tries that, so run it after changing a proof.

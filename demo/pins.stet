@@ -1,0 +1,29 @@
+// Pins letters to fonts, by language, and names an emoji font. README.md shows this example.
+import fontcover { Font, Index, Pin, Range }
+
+fn show(index: Index, title: Str, language: Str = "") {
+  runs = index.split(title, language).map(run => {
+    name: Str = if run.font is some(font) { index.names[font] } else { "undrawable" }
+    "{name}[{run.text}]"
+  })
+
+  Console.print(runs.join(" "))
+}
+
+fn main() {
+  latin = Pin { ranges: Range.parse_all("41-5a 61-7a c0-24f") }  // This leaves out the space.
+  kanji = Pin { ranges: Range.parse_all("4e00-9fff"), language: "ja" }
+  index = Index([
+    Font { name: "Brand", ranges: Range.parse_all("20-7e a0-17f"), pins: [latin] },
+    Font { name: "Sans", ranges: Range.parse_all("20-7e a0-24f 300-36f 2764") },
+    Font { name: "Chinese", ranges: Range.parse_all("20-7e 4e00-9fff") },
+    Font { name: "Japanese", ranges: Range.parse_all("20-7e 3040-30ff 4e00-9fff"), pins: [kanji] },
+    Font { name: "Emoji", ranges: Range.parse_all("20 30-39 2764 1f389"), is_emoji: true },
+  ])
+
+  show(index, "東京 (Live)")
+  show(index, "東京 (Live)", "ja-JP")
+  show(index, "I ❤\u{fe0f} NY")
+  show(index, "22 🎉")
+  show(index, "Sơn Tùng")  // Brand lacks ơ, so its pin is ignored for this title.
+}
