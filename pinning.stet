@@ -53,19 +53,12 @@ fn Pins.new(fonts: [Font]) -> Pins {
 
   var entries = List<PinEntry>(), covered = List<List<Range>>()
   for id, font in fonts {
-    invariant are_copies(entries, covered) and are_from(entries, fonts)
-    invariant every done in 0..id {
-      fonts[done].is_optional or have_all(entries, done, fonts[done].pins)
-    }
-
     if font.is_optional { continue }
-    for at, pin in font.pins {
+    for pin in font.pins {
       invariant are_copies(entries, covered) and are_from(entries, fonts)
       invariant every done in 0..id {
         fonts[done].is_optional or have_all(entries, done, fonts[done].pins)
       }
-
-      invariant have_all(entries, id, font.pins[..at])
 
       entries.push(PinEntry { font: id, language: pin.language, pin: proof_only(pin) })
       covered.push(pin.ranges)
@@ -138,10 +131,6 @@ fn Pins.drop_stopped(self, edit held: [u64], index: Index, cluster: Str, edit ha
   }
 
   proof index_agrees(index, cluster)
-  prove every number, entry in @entries {
-    entry.pin.is_stopped_by(index.fonts, entry.font, cluster)
-      == (holds(covering, number) and not holds(having, entry.font))
-  }
 
   var from: Size = 0
   while font_sets.next_shared(held, covering, from) is some(number) {
@@ -178,7 +167,6 @@ fn Pins.apply(self, edit options: [u64], held: [u64], first: Char) -> Bool {
 
   var from: Size = 0, longest = -1
   while font_sets.next_shared(held, covering, from) is some(number) {
-    invariant longest >= -1 and from <= @entries.size
     invariant if longest >= 0 {
       @give(options, held, Int(first), longest, from)
     } else {
@@ -197,6 +185,5 @@ fn Pins.apply(self, edit options: [u64], held: [u64], first: Char) -> Bool {
     from = number + 1
   }
 
-  prove if longest >= 0 { @give(options, held, Int(first), longest, @entries.size) }
   longest >= 0
 }

@@ -121,6 +121,7 @@ fn Index.split_by_cluster(self, title: Str, language: Str) -> List<Run> {
         options[known..],
       )
     } else {
+      // The fonts that can draw the letter are already the ones that it's allowed.
       proof no_policy_allows_all(@fonts, title, language, cluster)
     }
 
@@ -144,7 +145,6 @@ fn letter_ends(title: Str) -> List<Size> {
   var ends = List<Size>(), start: Size = 0
   while start < title.size {
     invariant ends.size <= letter_count(title) and start == cuts(title)[ends.size]
-    invariant every at, end in ends { end == cuts(title)[at + 1] }
     decreases title.size - start
 
     start = clusters.next_cut(title, start)

@@ -34,10 +34,6 @@ fn find(name: Str) -> Property? {
   ends = try unicode.property_ranges(name)
   var found = List<Range>()
   for pair in ends.chunks(2) {
-    invariant every later in 0..found.size {
-      every earlier in 0..later { found[earlier].last < found[later].first }
-    }
-
     [first, last] = pair else return none
     if found.any(earlier => earlier.last >= first) { return none }
     found.push(Range(first, last) catch _ { return none })

@@ -71,8 +71,6 @@ pub proof fn no_policy_allows_all(fonts: [Font], title: Str, language: Str, text
   claim every id: FontId {
     is_allowed(fonts, id, title, language, text) == can_draw(fonts, id, text)
   }
-
-  prove not has_pin(fonts, title, language, text)
 }
 
 // The table's pins that apply to a plain letter are the caller's pins that hold and cover it.
@@ -103,11 +101,6 @@ proof fn applying_pins_are_right(
         }
       }
     }
-  }
-
-  prove every number, entry in pins.entries {
-    pins.applies(number, held, code)
-      == (entry.pin.holds_for(fonts, entry.font, title, language) and entry.pin.covers(text))
   }
 }
 
@@ -164,14 +157,6 @@ proof fn preferred_fonts_are_allowed(
   }
 
   claim are_allowed(kept, fonts, title, language, text)
-
-  prove every id: FontId {
-    suits(fonts, id, text) == (holds(able, id) and holds(wanted, id))
-  }
-
-  prove every id: FontId {
-    holds(kept, id) == is_allowed(fonts, id, title, language, text)
-  }
 }
 
 proof fn kept_fonts_are_allowed(
@@ -192,7 +177,6 @@ proof fn kept_fonts_are_allowed(
 
   claim are_allowed(kept, fonts, title, language, text)
 
-  unfold policy.keeps(kept, able, text, held)
   if letter_kinds.is_invisible(text) or not is_drawable(fonts, text) { return }
   if letter_kinds.is_emoji(text) {
     preferred_fonts_are_allowed(fonts, title, language, text, able, policy.emoji_fonts, kept)
@@ -202,8 +186,6 @@ proof fn kept_fonts_are_allowed(
   pins = policy.pins
   code = utf8_chars(text)[0]
   applying_pins_are_right(pins, fonts, title, language, text, held, code)
-  prove has_pin(fonts, title, language, text)
-    == any number: Size { pins.applies(number, held, code) }
   if not has_pin(fonts, title, language, text) {
     preferred_fonts_are_allowed(fonts, title, language, text, able, policy.text_fonts, kept)
     return

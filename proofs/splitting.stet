@@ -63,6 +63,7 @@ proof fn one_font_is_best(fonts: [Font], title: Str, language: Str, plan: [FontI
   prove every at in 0..letter_count(title) {
     is_allowed(fonts, best, title, language, letter(title, at))
   } by {
+    // This is why the shortcut is only for fonts with no policy.
     no_policy_allows_all(fonts, title, language, letter(title, at))
   }
 
