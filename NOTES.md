@@ -1,7 +1,7 @@
 # Notes
 
 ## Open questions about the spec
-None.
+- **What if every font that can draw a letter avoids it?** The ticket says that an avoided letter is taken from its font and goes to another, but here there's no other. Taking it anyway would call it undrawable though one of the app's fonts can draw it, which rule 2 forbids. So for now those fonts all keep the letter, and the rule for emoji fonts chooses among them. To have such a letter reported as undrawable, leave it out of the font's ranges.
 
 ## Rules that must always hold
 1. A letter and its attached marks share one font, or are reported as undrawable together.
@@ -12,18 +12,20 @@ None.
 6. The index names exactly the fonts that can draw a character.
 7. If a scan says that a font would complete some number of titles, adding that font completes exactly that many.
 8. No title makes a split or a scan panic.
-9. Pins, languages and emoji fonts never change which letters are undrawable, anything that a scan reports, or the list of a character's fonts.
+9. Pins, languages, avoided ranges and emoji fonts never change which letters are undrawable, anything that a scan reports, or the list of a character's fonts.
 10. A split's time is in proportion to the title's length.
 
 ## Other rules
 ### The fonts that a letter is allowed
 Of the fonts that can draw it:
 1. A wholly invisible letter is allowed all.
-2. A letter covered by pins that hold is allowed the fonts of those with the longest language, where no language is shortest. These may be emoji fonts.
-3. Otherwise an emoji is allowed the emoji fonts, and any other letter the fonts that aren't emoji fonts. If that leaves none, it's allowed all.
+2. A letter covered by pins that hold is allowed the fonts of those with the longest language, where no language is shortest. These may be emoji fonts, and may avoid the letter.
+3. Otherwise the fonts that avoid the letter are ruled out, unless that would leave none.
+4. Of the fonts that are left, an emoji is allowed the emoji fonts, and any other letter the fonts that aren't emoji fonts. If there are none, it's allowed all that are left.
 
 In those rules:
 - A letter is an emoji if its first character has Unicode's Emoji property, it contains no U+FE0E, and it contains U+FE0F, U+20E3 or a character with the property Emoji_Presentation.
+- A font avoids a letter whose first character is in its ranges to avoid, unless the letter is wholly invisible. Those ranges may be in any order, may overlap, and may include characters that the font lacks.
 - A pin covers a letter whose first character is in its ranges, unless the letter is an emoji or is wholly invisible.
 - A pin holds for a title if its language matches, its font isn't optional, and its font can draw every drawable letter of the title that it covers. Otherwise it's ignored for the whole title. Each pin is judged alone.
 - A pin's language matches a title's that is the same, or that continues it with a hyphen. ASCII case is ignored, and "_" is read as "-". Any text is accepted, and an empty one is no language. A pin with no language matches every title.
