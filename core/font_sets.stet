@@ -100,6 +100,24 @@ pub fn overlap(fonts: [u64], other: [u64]) -> Bool {
   false
 }
 
+// Returns whether each of `fonts` is also in `other`.
+pub fn is_subset(fonts: [u64], other: [u64]) -> Bool {
+  require fonts.size == other.size
+  claim result == every font: Size {
+    if holds(fonts, font) { holds(other, font) }
+  }
+
+  for at, word in other {
+    invariant every font: Size {
+      if font < 64 * at and holds(fonts, font) { holds(other, font) }
+    }
+
+    if (fonts[at] & ~word) != 0 { return false }
+  }
+
+  true
+}
+
 // Keeps only the fonts that are also in `other`.
 pub fn intersect(edit fonts: [u64], other: [u64]) {
   require fonts.size == other.size
@@ -108,6 +126,16 @@ pub fn intersect(edit fonts: [u64], other: [u64]) {
   }
 
   for at, word in other { fonts[at] &= word }
+}
+
+// Removes the fonts that are in `other`.
+pub fn subtract(edit fonts: [u64], other: [u64]) {
+  require fonts.size == other.size
+  claim every font: Size {
+    holds(fonts, font) == (holds(old fonts, font) and not holds(other, font))
+  }
+
+  for at, word in other { fonts[at] &= ~word }
 }
 
 // Returns the most preferred font in `word`, which is at position `at` in its set.
