@@ -7,6 +7,7 @@ type Policy {
   emoji_fonts: List<u64>,
   text_fonts: List<u64>,  // These are all the others.
   pins: Pins,
+  avoiding: Coverage?,  // The fonts that avoid each character, or none if no font avoids any.
 }
 
 spec fn Policy.is_of(self, fonts: [Font], width: Int) -> Bool {
@@ -32,7 +33,13 @@ fn Policy.new(fonts: [Font], width: Width) -> Policy {
     }
   }
 
-  Policy { emoji_fonts, text_fonts, pins: Pins(fonts) }
+  has_avoided = fonts.any(font => not font.is_optional and not font.avoids.is_empty())
+  Policy {
+    emoji_fonts,
+    text_fonts,
+    pins: Pins(fonts),
+    avoiding: if has_avoided { Coverage(fonts.map(font => font.avoids)) } else { none },
+  }
 }
 
 // The size of its packed tables. Languages are left out, as the fonts' names are.
@@ -53,11 +60,23 @@ fn Policy.keep_allowed(self, edit options: [u64], cluster: Str, held: [u64]) {
   if font_sets.is_empty(options) { return }
   match letter_kinds.kind_of(cluster) {
     :invisible => {}
-    :emoji => prefer(edit options, @emoji_fonts)
+    :emoji(first) => {
+      @drop_avoiding(edit options, first)
+      prefer(edit options, @emoji_fonts)
+    }
     :plain(first) => {
-      if not @pins.apply(edit options, held, first) { prefer(edit options, @text_fonts) }
+      if @pins.apply(edit options, held, first) { return }
+      @drop_avoiding(edit options, first)
+      prefer(edit options, @text_fonts)
     }
   }
+}
+
+// Removes the fonts that avoid `first`, unless that would leave none. A letter that's drawn badly
+// is better than one that's called undrawable.
+fn Policy.drop_avoiding(self, edit options: [u64], first: Char) {
+  avoiding = (@avoiding else return).fonts_for(first)
+  if not font_sets.is_subset(options, avoiding) { font_sets.subtract(edit options, avoiding) }
 }
 
 // Keeps just the fonts that are in `wanted`, unless that would leave none.

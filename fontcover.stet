@@ -43,8 +43,12 @@ pub data Font {
   name: Text,
   ranges: List<Range>,        // These may be in any order, and may overlap.
   is_optional: Bool = false,  // The app could add this font, but can't draw with it yet.
-  is_emoji: Bool = false,     // Emoji go to such a font if they can, and other letters avoid it.
+  is_emoji: Bool = false,     // Emoji go to such a font if they can, and other letters don't.
   pins: List<Pin> = [],
+
+  // A letter that begins with one of these goes to another font, if one can draw it, unless it's
+  // pinned here or is wholly invisible. These too may be in any order, and may overlap.
+  avoids: List<Range> = [],
 }
 
 pub type Index {
@@ -88,8 +92,11 @@ pub fn Index.new(fonts: [Font]) -> Index {
     if not font.is_optional { font_sets.add(edit installed, id) }
   }
 
-  needs_policy =
-    fonts.any(font => not font.is_optional and (font.is_emoji or not font.pins.is_empty()))
+  needs_policy = fonts.any(font => {
+    not font.is_optional
+      and (font.is_emoji or not font.pins.is_empty() or not font.avoids.is_empty())
+  })
+
   Index {
     names: fonts.map(font => font.name),
     installed,

@@ -8,10 +8,10 @@ pub data Run {
   font: FontId?,  // This is none if the text is undrawable.
 }
 
-// Splits `title` with the fewest font changes, giving each letter a font that the pins and emoji
-// fonts allow it, and never an optional one. Of two splits that tie, the winner has the more
-// preferred font at the first letter where they differ. `language` is the title's, such as "ja" or
-// "zh-Hant", and decides which pins apply.
+// Splits `title` with the fewest font changes, giving each letter a font that the pins, avoided
+// ranges and emoji fonts allow it, and never an optional one. Of two splits that tie, the winner
+// has the more preferred font at the first letter where they differ. `language` is the title's,
+// such as "ja" or "zh-Hant", and decides which pins apply.
 //
 // A letter and its marks are never parted. If no one font has them all, they go in a run with no
 // font, which doesn't count as a change.

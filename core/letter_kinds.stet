@@ -3,8 +3,8 @@
 import ./emoji
 import ./invisibles
 
-// A plain letter comes with its first character, which is what a pin goes by.
-pub type Kind = invisible | emoji | plain(Char)
+// A visible letter comes with its first character, which is what pins and avoided ranges go by.
+pub type Kind = invisible | emoji(Char) | plain(Char)
 
 const text_selector = '\u{fe0e}'
 const emoji_selector = '\u{fe0f}'
@@ -40,8 +40,8 @@ pub proof fn emoji_are_visible(letter: [u8]) {
 pub fn kind_of(letter: Str) -> Kind {
   claim never panics
   claim (result is :invisible) == is_invisible(letter)
-  claim (result is :emoji) == (is_emoji(letter) and not is_invisible(letter))
-  claim if result is :plain(first) { utf8_chars(letter).first() == Int(first) }
+  claim (result is :emoji(_)) == (is_emoji(letter) and not is_invisible(letter))
+  claim if result is :emoji(first) | :plain(first) { utf8_chars(letter).first() == Int(first) }
 
   first = letter.chars.first() else return :invisible
   var is_visible = false, asks_for_text = false, asks_for_emoji = false
@@ -63,5 +63,5 @@ pub fn kind_of(letter: Str) -> Kind {
   }
 
   if not is_visible { return :invisible }
-  if asks_for_emoji and not asks_for_text { :emoji } else { :plain(first) }
+  if asks_for_emoji and not asks_for_text { :emoji(first) } else { :plain(first) }
 }

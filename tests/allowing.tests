@@ -1,8 +1,8 @@
-import fontcover { Font, Gain, Index, Pin, Range }
+import fontcover { Font, Gain, Index }
 import random
 import ./samples {
-  Symbol, font, optional_font, random_fonts, random_language, random_title, shown,
-  with_random_policy,
+  Symbol, emoji_font, font, optional_font, pinned, random_fonts, random_language, random_title,
+  shown, with_random_avoids, with_random_policy,
 }
 
 fn designed_fonts() -> List<Font> {
@@ -16,12 +16,6 @@ fn designed_fonts() -> List<Font> {
     pinned(optional_font("Thai", "20-7e e01-e5b"), "20-7e e01-e5b", "th"),
   ]
 }
-
-fn pinned(base: Font, ranges: Str, language: Str = "") -> Font {
-  Font { ..base, pins: base.pins + [Pin { ranges: Range.parse_all(ranges), language }] }
-}
-
-fn emoji_font(name: Str, ranges: Str) -> Font { Font { ..font(name, ranges), is_emoji: true } }
 
 fn as_designed(title: Str, language: Str = "") -> Text {
   shown(Index(designed_fonts()), title, language)
@@ -147,7 +141,14 @@ test "a policy changes nothing about what can be drawn" (seed: u64) {
   var rng = random.new(seed)
   fonts = random_fonts(edit rng)
   plain = Index(fonts)
-  designed = Index(with_random_policy(fonts, edit rng))
+  designed = Index(
+    if each(false, true) {
+      with_random_avoids(fonts, edit rng)
+    } else {
+      with_random_policy(fonts, edit rng)
+    }
+  )
+
   titles = List.filled_by(30, _ => random_title(edit rng))
   expect designed.scan(titles) == plain.scan(titles)
   for symbol in Symbol.all {

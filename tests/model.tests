@@ -63,6 +63,11 @@ fn covers(pin: Pin, letter: Str) -> Bool {
     and not is_invisible(letter)
 }
 
+fn avoids(font: Font, letter: Str) -> Bool {
+  first = Int(letter.char_list()[0])
+  font.avoids.any(range => range.first <= first <= range.last) and not is_invisible(letter)
+}
+
 data HeldPin { font: FontId, pin: Pin }
 
 fn held_pins(fonts: [Font], title: Str, language: Str) -> List<HeldPin> {
@@ -90,8 +95,10 @@ fn allowed_fonts(fonts: [Font], held: [HeldPin], letter: Str) -> List<FontId> {
     return able.filter(id => winners.any(one => one.font == id))
   }
 
-  suited = able.filter(id => fonts[id].is_emoji == is_emoji(letter))
-  if suited.is_empty() { able } else { suited }
+  willing = able.filter(id => not avoids(fonts[id], letter))
+  left = if willing.is_empty() { able } else { willing }
+  suited = left.filter(id => fonts[id].is_emoji == is_emoji(letter))
+  if suited.is_empty() { left } else { suited }
 }
 
 // One way to draw the start of a title.

@@ -8,6 +8,12 @@ pub fn optional_font(name: Str, ranges: Str) -> Font {
   Font { ..font(name, ranges), is_optional: true }
 }
 
+pub fn pinned(base: Font, ranges: Str, language: Str = "") -> Font {
+  Font { ..base, pins: base.pins + [Pin { ranges: Range.parse_all(ranges), language }] }
+}
+
+pub fn emoji_font(name: Str, ranges: Str) -> Font { Font { ..font(name, ranges), is_emoji: true } }
+
 pub fn app_index() -> Index {
   Index([
     font("Brand", "20-7e a0-ff"),
@@ -77,13 +83,14 @@ const languages: List<Text> = ["", "", "zh", "ZH", "zh-Hant", "zh_hant", "zh-Han
 
 pub fn random_language(edit rng: random.Rng) -> Text { languages[rng.below(languages.size)] }
 
-fn random_pin(edit rng: random.Rng) -> Pin {
+fn random_ranges(edit rng: random.Rng) -> List<Range> {
   percent_covered = rng.below(80)
   covered = Symbol.all.filter(_ => rng.below(100) < percent_covered)
-  Pin {
-    ranges: covered.map(symbol => Range(Int(symbol.char), Int(symbol.char))),
-    language: random_language(edit rng),
-  }
+  covered.map(symbol => Range(Int(symbol.char), Int(symbol.char)))
+}
+
+fn random_pin(edit rng: random.Rng) -> Pin {
+  Pin { ranges: random_ranges(edit rng), language: random_language(edit rng) }
 }
 
 // Returns the same fonts, with some pins and some emoji fonts. The empty fonts get pins too, so at
@@ -93,4 +100,11 @@ pub fn with_random_policy(fonts: [Font], edit rng: random.Rng) -> List<Font> {
     pins = List.filled_by(rng.below(4), _ => random_pin(edit rng))
     Font { ..plain, is_emoji: rng.below(3) == 0, pins }
   })
+}
+
+// Returns the same fonts, with some ranges to avoid. Half the time they have pins and emoji fonts
+// too.
+pub fn with_random_avoids(fonts: [Font], edit rng: random.Rng) -> List<Font> {
+  avoiding = fonts.map(plain => Font { ..plain, avoids: random_ranges(edit rng) })
+  if rng.below(2) == 0 { avoiding } else { with_random_policy(avoiding, edit rng) }
 }

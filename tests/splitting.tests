@@ -4,7 +4,7 @@ import sim
 import ./model
 import ./samples {
   Symbol, app_index, font, random_fonts, random_language, random_title, shown, title_of,
-  with_random_policy,
+  with_random_avoids, with_random_policy,
 }
 
 fn in_app_fonts(title: Str) -> Text { shown(app_index(), title) }
@@ -109,6 +109,16 @@ test "with a random policy, titles are split as the model splits them" (seed: u6
   var rng = random.new(seed)
   plain = random_fonts(edit rng)
   fonts = with_random_policy(plain, edit rng)
+  index = Index(fonts)
+  for _ in 0..40 {
+    expect_same_as_model(fonts, index, random_title(edit rng), random_language(edit rng))
+  }
+}
+
+test "with random ranges to avoid, titles are split as the model splits them" (seed: u64) {
+  var rng = random.new(seed)
+  plain = random_fonts(edit rng)
+  fonts = with_random_avoids(plain, edit rng)
   index = Index(fonts)
   for _ in 0..40 {
     expect_same_as_model(fonts, index, random_title(edit rng), random_language(edit rng))
