@@ -44,7 +44,9 @@ fn Policy.new(fonts: [Font], width: Width) -> Policy {
 
 // The size of its packed tables. Languages are left out, as the fonts' names are.
 fn Policy.bytes(self) -> Int {
-  8 * (@emoji_fonts.size + @text_fonts.size) + @pins.coverage.footprint().bytes
+  8 * (@emoji_fonts.size + @text_fonts.size)
+    + @pins.coverage.footprint().bytes
+    + (@avoiding?.footprint().bytes else 0)
 }
 
 // Takes the fonts that can draw `cluster`, and keeps those that it's allowed. `held` is the set

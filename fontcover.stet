@@ -127,8 +127,8 @@ pub fn Index.fonts_for(self, char: Char) -> List<FontId> {
   font_sets.list(@coverage.fonts_for(char))
 }
 
-// The stretches and sets are those of the fonts' ranges. The bytes include the tables for any pins
-// and emoji fonts.
+// The stretches and sets are those of the fonts' ranges. The bytes include the tables for any pins,
+// avoided ranges and emoji fonts.
 pub fn Index.footprint(self) -> Footprint {
   claim never panics
 

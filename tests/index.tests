@@ -1,6 +1,6 @@
 import fontcover { Font, Footprint, Index, Pin, Range }
 import ./model
-import ./samples { app_index, font }
+import ./samples { app_index, font, optional_font }
 
 test "a character's fonts are listed in order of preference" {
   index = app_index()
@@ -42,4 +42,16 @@ test "the footprint's bytes include the tables for pins and emoji fonts" {
   // The pin makes three stretches and two sets, with their own page directory and ASCII table.
   for_pins = 3 * 4 + 2 * 8 + 2177 * 4 + 128 * 4
   expect pinned == Footprint { ..plain, bytes: plain.bytes + for_pins + 2 * 8 }
+}
+
+test "the footprint's bytes include a table of avoided ranges, if the app's fonts have any" {
+  emoji = Font { ..font("Emoji", "20-7e"), is_emoji: true }
+  later = optional_font("Later", "20-7e")
+  avoids = Range.parse_all("41-5a")
+  plain = Index([emoji, later]).footprint()
+  expect Index([emoji, Font { ..later, avoids }]).footprint() == plain
+
+  for_avoided = 3 * 4 + 2 * 8 + 2177 * 4 + 128 * 4
+  expect Index([Font { ..emoji, avoids }, later]).footprint()
+    == Footprint { ..plain, bytes: plain.bytes + for_avoided }
 }
