@@ -44,6 +44,17 @@ fn with_policy(take fonts: List<Font>) -> List<Font> {
   fonts
 }
 
+// Each Han font avoids the Latin letters.
+fn with_avoids(take fonts: List<Font>) -> List<Font> {
+  for id in 0..fonts.size {
+    if Script.all[id % Script.all.size] is :han {
+      fonts[id].avoids.push(Range(Script.latin.first, Script.latin.last))
+    }
+  }
+
+  fonts
+}
+
 // Six titles in ten are ASCII, three are in one script, and one has a new script for each word.
 fn make_title(edit rng: random.Rng) -> Text {
   kind = rng.below(10)
@@ -85,5 +96,10 @@ fn main() {
     pinned_runs =
       timed("split with pins", () => titles.sum(title => pinned.split(title, "x-7").size))
     Console.print("  {pinned_runs} runs")
+
+    avoiding = Index(with_avoids(fonts))
+    avoiding_runs =
+      timed("split with avoids", () => titles.sum(title => avoiding.split(title).size))
+    Console.print("  {avoiding_runs} runs")
   }
 }

@@ -116,6 +116,41 @@ fn check_many_pins() {
   check(index.split(title).map(run => run.font) == expected, "ten thousand pins")
 }
 
+fn check_long_avoided_titles() {
+  // The first font avoids "a" a million times over, and both avoid "b".
+  index = Index([
+    Font {
+      name: "Han",
+      ranges: Range.parse_all("61-62 301 6771"),
+      avoids: List.filled(million, Range(0x61, 0x62)),
+    },
+    Font { name: "Latin", ranges: Range.parse_all("61-62 301"), avoids: Range.parse_all("62") },
+  ])
+
+  check(index.split("a東".repeat(million)).size == 2 * million, "a million avoided letters")
+  check(index.split("b東".repeat(million)).map(run => run.font) == [some(0)], "no font to go to")
+
+  piled = "a" + "\u{301}".repeat(million)
+  check(index.split(piled).map(run => run.font) == [some(1)], "an avoided letter's million marks")
+}
+
+fn check_many_avoiding_fonts() {
+  // Every font has all of Han, and avoids all of it but one character.
+  index = Index(List.filled_by(10_000, id => Font {
+    name: "{id}",
+    ranges: Range.parse_all("4e00-9fff"),
+    avoids: [Range(0, 0x4dff + id), Range(0x4e01 + id, 0x10_ffff)],
+  }))
+
+  var title = ""
+  for id in 0..10_000 {
+    title.push_char(Char.of(u32(0x4e00 + id)) else panic("it's in Han"))
+  }
+
+  expected = List.filled_by(10_000, id => some(Size(id)))
+  check(index.split(title).map(run => run.font) == expected, "ten thousand fonts that avoid")
+}
+
 fn main() {
   index = Index([
     Font { name: "Latin", ranges: Range.parse_all("61 301") },
@@ -129,4 +164,6 @@ fn main() {
   check_many_fonts()
   check_long_pinned_titles()
   check_many_pins()
+  check_long_avoided_titles()
+  check_many_avoiding_fonts()
 }
