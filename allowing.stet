@@ -13,13 +13,18 @@ type Policy {
 spec fn Policy.is_of(self, fonts: [Font], width: Int) -> Bool {
   @emoji_fonts.size == @text_fonts.size == width
     and @pins.are_of(fonts)
+    and (if @avoiding is some(avoiding) {
+      avoiding.width == width and avoiding.fonts == fonts.map(font => font.avoids)
+    } else {
+      avoid_nothing(fonts)
+    })
     and every id, font in fonts {
       holds(@emoji_fonts, id) == font.is_emoji and holds(@text_fonts, id) == not font.is_emoji
     }
 }
 
 fn Policy.new(fonts: [Font], width: Width) -> Policy {
-  proved require fonts.size <= 64 * width
+  proved require width == font_sets.width_for(fonts.size)
   claim never panics
   claim terminates
   claim result.is_of(fonts, width)
@@ -54,6 +59,7 @@ fn Policy.bytes(self) -> Int {
 fn Policy.keep_allowed(self, edit options: [u64], cluster: Str, held: [u64]) {
   proved require options.size == @emoji_fonts.size == @text_fonts.size
   proved require held.size == @pins.coverage.width and @pins.fit(options.size)
+  proved require if @avoiding is some(avoiding) { avoiding.width == options.size }
   claim never panics
   claim terminates
   claim @keeps(options, old options, cluster, held)
@@ -77,6 +83,10 @@ fn Policy.keep_allowed(self, edit options: [u64], cluster: Str, held: [u64]) {
 // Removes the fonts that avoid `first`, unless that would leave none. A letter that's drawn badly
 // is better than one that's called undrawable.
 fn Policy.drop_avoiding(self, edit options: [u64], first: Char) {
+  proved require if @avoiding is some(avoiding) { avoiding.width == options.size }
+  claim never panics
+  claim every id: FontId { holds(options, id) == @leaves(id, old options, Int(first)) }
+
   avoiding = (@avoiding else return).fonts_for(first)
   if not font_sets.is_subset(options, avoiding) { font_sets.subtract(edit options, avoiding) }
 }
@@ -85,7 +95,12 @@ fn Policy.drop_avoiding(self, edit options: [u64], first: Char) {
 fn prefer(edit options: [u64], wanted: [u64]) {
   proved require options.size == wanted.size
   claim never panics
-  claim is_preferred(options, old options, wanted)
+  claim every id: FontId {
+    holds(options, id)
+      == (holds(old options, id)
+        and (holds(wanted, id)
+          or every other: FontId { not (holds(old options, other) and holds(wanted, other)) }))
+  }
 
   if font_sets.overlap(options, wanted) { font_sets.intersect(edit options, wanted) }
 }

@@ -2,7 +2,8 @@
 
 import ./fontcover {
   Font, Gain, Index, can_draw, completes, count_completed, count_incomplete, is_complete,
-  is_drawable, is_missing, letter, plan_of, titles_with_char, titles_with_combination, with_added,
+  is_allowed, is_drawable, is_left, is_missing, is_willing, letter, plan_of, titles_with_char,
+  titles_with_combination, with_added,
 }
 import ./core/letter_kinds
 
@@ -43,14 +44,14 @@ proof fn gain_is_the_difference(fonts: [Font], id: Int, titles: [Text]) {
   }
 }
 
-// The two lists may differ in their pins and their emoji fonts.
+// The two lists may differ in their pins, their avoided ranges and their emoji fonts.
 spec fn are_same_fonts(fonts: [Font], others: [Font]) -> Bool {
   fonts.size == others.size and every id, font in fonts {
     font.ranges == others[id].ranges and font.is_optional == others[id].is_optional
   }
 }
 
-// Pins, languages and emoji fonts never change which letters are undrawable.
+// Pins, languages, avoided ranges and emoji fonts never change which letters are undrawable.
 pub proof fn policy_changes_no_gap(
   fonts: [Font],
   others: [Font],
@@ -97,7 +98,8 @@ pub proof fn policy_changes_no_scan(fonts: [Font], others: [Font], titles: [Str]
   }
 }
 
-// Whatever is pinned, nobody sees a text font's black heart if an emoji font has the red one.
+// Whatever is pinned, nobody sees a text font's black heart if an emoji font has the red one,
+// unless that font avoids it and another doesn't.
 pub proof fn emoji_keep_their_color(
   fonts: [Font],
   title: Str,
@@ -107,9 +109,26 @@ pub proof fn emoji_keep_their_color(
 ) {
   require letter_kinds.is_emoji(letter(title, at))
   require can_draw(fonts, color, letter(title, at)) and fonts[color].is_emoji
+  require is_willing(fonts, color, letter(title, at))
+    or every id in 0..fonts.size { not is_willing(fonts, id, letter(title, at)) }
   claim plan_of(Index(fonts).split(title, language), title)[at] is some(id) and fonts[id].is_emoji
 
-  letter_kinds.emoji_are_visible(letter(title, at))
+  emoji_are_allowed_color(fonts, title, language, letter(title, at), color)
+}
+
+proof fn emoji_are_allowed_color(
+  fonts: [Font],
+  title: Str,
+  language: Str,
+  text: [u8],
+  color: Size,
+) {
+  require letter_kinds.is_emoji(text) and is_left(fonts, color, text) and fonts[color].is_emoji
+  claim every id: Size {
+    if is_allowed(fonts, id, title, language, text) { fonts[id].is_emoji }
+  }
+
+  letter_kinds.emoji_are_visible(text)
 }
 
 proof fn same_fonts_draw_alike(fonts: [Font], others: [Font], title: Str) {

@@ -73,9 +73,34 @@ pub spec fn is_pinned(
   }
 }
 
-// It's an emoji font and `text` is an emoji, or neither is, and it can draw `text`.
+pub spec fn Font.avoids_letter(self, text: [u8]) -> Bool {
+  opaque
+
+  utf8_chars(text).first() is some(code)
+    and ranges.has_code(@avoids, code)
+    and not letter_kinds.is_invisible(text)
+}
+
+// The font can draw the letter `text`, and doesn't avoid it.
+pub spec fn is_willing(fonts: [Font], id: Int, text: [u8]) -> Bool {
+  can_draw(fonts, id, text) and not fonts[id].avoids_letter(text)
+}
+
+// The font is left to the letter `text`, once those that avoid it are ruled out. If that would
+// leave none, all that can draw it are left.
+pub spec fn is_left(fonts: [Font], id: Int, text: [u8]) -> Bool {
+  opaque
+
+  claim if result { can_draw(fonts, id, text) }
+
+  is_willing(fonts, id, text)
+    or (can_draw(fonts, id, text)
+      and every other in 0..fonts.size { not is_willing(fonts, other, text) })
+}
+
+// It's an emoji font and `text` is an emoji, or neither is, and it's left to `text`.
 pub spec fn suits(fonts: [Font], id: Int, text: [u8]) -> Bool {
-  can_draw(fonts, id, text) and fonts[id].is_emoji == letter_kinds.is_emoji(text)
+  is_left(fonts, id, text) and fonts[id].is_emoji == letter_kinds.is_emoji(text)
 }
 
 pub spec fn has_pin(fonts: [Font], title: Str, language: Str, text: [u8]) -> Bool {
@@ -110,14 +135,19 @@ pub spec fn is_allowed(fonts: [Font], id: Int, title: Str, language: Str, text: 
     return has_longest_pin(fonts, id, title, language, text)
   }
 
+  if not is_left(fonts, id, text) { return false }
   suits(fonts, id, text) or every other in 0..fonts.size { not suits(fonts, other, text) }
 }
 
-// None of the app's fonts is an emoji font or has a pin.
+// None of the app's fonts is an emoji font, or has a pin or a range to avoid.
 pub spec fn have_no_policy(fonts: [Font]) -> Bool {
   every font in fonts {
-    font.is_optional or (not font.is_emoji and font.pins.size == 0)
+    font.is_optional or (not font.is_emoji and font.pins.size == 0 and font.avoids.size == 0)
   }
+}
+
+pub spec fn avoid_nothing(fonts: [Font]) -> Bool {
+  every font in fonts { font.is_optional or font.avoids.size == 0 }
 }
 
 // `plan` gives each letter a font that it's allowed, or none if no font can draw it.

@@ -78,7 +78,7 @@ spec fn is_id_at(id: SetId, stretches: [Stretch], code: Int) -> Bool {
 pub fn Coverage.new(fonts: [List<Range>]) -> Coverage {
   claim never panics
   claim terminates
-  claim result.fonts == fonts
+  claim result.fonts == fonts and result.width == font_sets.width_for(fonts.size)
 
   width = font_sets.width_for(fonts.size)
   merged = merge(fonts, width)

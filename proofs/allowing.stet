@@ -39,11 +39,29 @@ spec fn Pins.give(self, set: [u64], held: [u64], code: Int, longest: Int, end: I
     }
 }
 
-// `kept` has the fonts of `able` that are wanted, or all of them if none is.
-spec fn is_preferred(kept: [u64], able: [u64], wanted: [u64]) -> Bool {
-  has_wanted = any id: FontId { holds(able, id) and holds(wanted, id) }
+// The table says that the font avoids `code`.
+spec fn Policy.is_avoided(self, id: Int, code: Int) -> Bool {
+  @avoiding is some(avoiding)
+    and 0 <= id < avoiding.fonts.size
+    and ranges.has_code(avoiding.fonts[id], code)
+}
+
+// The font is one of `able`, and either it doesn't avoid `code` or they all do.
+spec fn Policy.leaves(self, id: Int, able: [u64], code: Int) -> Bool {
+  opaque
+
+  holds(able, id)
+    and (not @is_avoided(id, code) or every other: FontId {
+      if holds(able, other) { @is_avoided(other, code) }
+    })
+}
+
+// Of the fonts that avoiding `code` leaves of `able`, `kept` has those that are wanted, or all of
+// them if none is.
+spec fn Policy.prefers(self, kept: [u64], able: [u64], code: Int, wanted: [u64]) -> Bool {
+  has_wanted = any id: FontId { @leaves(id, able, code) and holds(wanted, id) }
   every id: FontId {
-    holds(kept, id) == (holds(able, id) and (holds(wanted, id) or not has_wanted))
+    holds(kept, id) == (@leaves(id, able, code) and (holds(wanted, id) or not has_wanted))
   }
 }
 
@@ -55,22 +73,31 @@ spec fn Policy.keeps(self, kept: [u64], able: [u64], text: [u8], held: [u64]) ->
     return kept == able
   }
 
-  if letter_kinds.is_emoji(text) { return is_preferred(kept, able, @emoji_fonts) }
   code = utf8_chars(text).first() else return false
+  if letter_kinds.is_emoji(text) { return @prefers(kept, able, code, @emoji_fonts) }
   if any number: Size { @pins.applies(number, held, code) } {
     any longest: Size { @pins.give(kept, held, code, longest, @pins.entries.size) }
   } else {
-    is_preferred(kept, able, @text_fonts)
+    @prefers(kept, able, code, @text_fonts)
   }
 }
 
-// With no pins and no emoji fonts, a letter is allowed every font that can draw it, in any
-// language.
+// With no ranges to avoid, a letter is left every font that can draw it, for the other rules to
+// choose from.
+pub proof fn no_avoids_leaves_all(fonts: [Font], text: [u8]) {
+  require avoid_nothing(fonts)
+  claim every id: FontId { is_left(fonts, id, text) == can_draw(fonts, id, text) }
+}
+
+// With no pins, avoided ranges or emoji fonts, a letter is allowed every font that can draw it, in
+// any language.
 pub proof fn no_policy_allows_all(fonts: [Font], title: Str, language: Str, text: [u8]) {
   require have_no_policy(fonts)
   claim every id: FontId {
     is_allowed(fonts, id, title, language, text) == can_draw(fonts, id, text)
   }
+
+  no_avoids_leaves_all(fonts, text)
 }
 
 // The table's pins that apply to a plain letter are the caller's pins that hold and cover it.
@@ -139,24 +166,43 @@ proof fn pinned_fonts_can_draw(fonts: [Font], title: Str, language: Str, at: Int
   }
 }
 
+// The fonts that the table leaves to a visible letter are those that the caller's ranges leave it.
+proof fn left_fonts_are_right(policy: Policy, fonts: [Font], text: [u8], code: Int, able: [u64]) {
+  require fonts.size <= Size.max_items()
+    and policy.is_of(fonts, able.size)
+    and are_options(able, fonts, text)
+  require utf8_chars(text).first() == code and not letter_kinds.is_invisible(text)
+  claim every id: FontId { policy.leaves(id, able, code) == is_left(fonts, id, text) }
+  claim is_drawable(fonts, text) == any id: FontId { is_left(fonts, id, text) }
+
+  prove every id: FontId {
+    if holds(able, id) { policy.is_avoided(id, code) == fonts[id].avoids_letter(text) }
+  }
+}
+
 proof fn preferred_fonts_are_allowed(
+  policy: Policy,
   fonts: [Font],
   title: Str,
   language: Str,
   text: [u8],
+  code: Int,
   able: [u64],
   wanted: [u64],
   kept: [u64],
 ) {
   require fonts.size <= Size.max_items()
     and are_options(able, fonts, text)
-    and is_preferred(kept, able, wanted)
+    and policy.is_of(fonts, able.size)
+  require utf8_chars(text).first() == code and policy.prefers(kept, able, code, wanted)
   require not letter_kinds.is_invisible(text) and not has_pin(fonts, title, language, text)
   require every id, font in fonts {
     holds(wanted, id) == (font.is_emoji == letter_kinds.is_emoji(text))
   }
 
   claim are_allowed(kept, fonts, title, language, text)
+
+  left_fonts_are_right(policy, fonts, text, code, able)
 }
 
 proof fn kept_fonts_are_allowed(
@@ -178,16 +224,20 @@ proof fn kept_fonts_are_allowed(
   claim are_allowed(kept, fonts, title, language, text)
 
   if letter_kinds.is_invisible(text) or not is_drawable(fonts, text) { return }
+  code = utf8_chars(text)[0]
   if letter_kinds.is_emoji(text) {
-    preferred_fonts_are_allowed(fonts, title, language, text, able, policy.emoji_fonts, kept)
+    preferred_fonts_are_allowed(
+      policy, fonts, title, language, text, code, able, policy.emoji_fonts, kept,
+    )
     return
   }
 
   pins = policy.pins
-  code = utf8_chars(text)[0]
   applying_pins_are_right(pins, fonts, title, language, text, held, code)
   if not has_pin(fonts, title, language, text) {
-    preferred_fonts_are_allowed(fonts, title, language, text, able, policy.text_fonts, kept)
+    preferred_fonts_are_allowed(
+      policy, fonts, title, language, text, code, able, policy.text_fonts, kept,
+    )
     return
   }
 
