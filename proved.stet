@@ -131,6 +131,29 @@ proof fn emoji_are_allowed_color(
   letter_kinds.emoji_are_visible(text)
 }
 
+// Nobody sees a letter in a font that avoids it, if another font would draw it, unless it's pinned
+// to that font.
+pub proof fn avoided_letters_go_elsewhere(
+  fonts: [Font],
+  title: Str,
+  language: Str,
+  at: Size,
+  bad: Size,
+  good: Size,
+) {
+  spec text = letter(title, at)
+
+  require bad < fonts.size and fonts[bad].avoids_letter(text)
+  require can_draw(fonts, good, text) and not fonts[good].avoids_letter(text)
+  require every pin in fonts[bad].pins {
+    not (pin.covers(text) and pin.holds_for(fonts, bad, title, language))
+  }
+
+  claim plan_of(Index(fonts).split(title, language), title)[at] is some(id) and id != bad
+
+  prove not is_allowed(fonts, bad, title, language, text)
+}
+
 proof fn same_fonts_draw_alike(fonts: [Font], others: [Font], title: Str) {
   require are_same_fonts(fonts, others)
   claim every at: Size {
