@@ -1,5 +1,5 @@
 # fontcover
-A compact index of which fonts can draw which characters. It splits a song title into runs with the fewest font changes, and never parts a letter from its accents. Designers can pin letters to fonts, by language, and name their emoji fonts. It also scans a catalog for missing characters, and says which optional font would complete the most titles.
+A compact index of which fonts can draw which characters. It splits a song title into runs with the fewest font changes, and never parts a letter from its accents. Designers can pin letters to fonts, by language, keep a font from the letters that it draws badly, and name their emoji fonts. It also scans a catalog for missing characters, and says which optional font would complete the most titles.
 
 Add it to a program with `stet add DIR music/fontcover`, where DIR is this folder.
 
@@ -81,9 +81,52 @@ To run it: `stet run demo/pins.stet`.
 - **Leave spaces out of a pin.** A pin that has the space takes it from other scripts' phrases too, so a Latin pin of `20-7e` would change font on both sides of every space in an Arabic title.
 - **A pin holds for a whole title or not at all.** If its font lacks a letter that it covers, and another font can draw that letter, the pin is ignored for that title. Each pin is judged alone, and an optional font's pins do nothing.
 - **The longest language wins.** A pin for "zh" applies to titles in "zh" and "zh-Hant", but gives way to one for "zh-Hant". A pin with no language applies to every title. ASCII case is ignored, and "_" is read as "-".
-- **Emoji go to the emoji fonts,** whatever is pinned, and other letters avoid those fonts unless they're pinned there. If no font of the right kind can draw a letter, it gets one that can.
+- **Emoji go to the emoji fonts,** whatever is pinned, and other letters stay out of those fonts unless they're pinned there. If no font of the right kind can draw a letter, it gets one that can.
 
-None of this changes which letters are undrawable, or what a scan reports. `is_emoji`, `pins` and the language may all be left out, but a pattern that takes a `Font` apart has to name the two fields or end with `..`.
+None of this changes which letters are undrawable, or what a scan reports. `is_emoji`, `pins`, `avoids` and the language may all be left out, but a pattern that takes a `Font` apart has to name the three fields or end with `..`.
+
+## Letters that a font draws badly
+Japanese and Chinese fonts carry full-width Cyrillic, Greek and curly quotes, and using those saves a font change. A font's `avoids` rules it out for such letters, and leaves the choice among the other fonts open. This has the same imports and `show` as the last example.
+
+```stet
+fn main() {
+  quotes = Range.parse_all("2018-201d")
+  index = Index([
+    Font { name: "Sans", ranges: Range.parse_all("20-7e 400-4ff 2018-201d") },
+    Font {
+      name: "Chinese",
+      ranges: Range.parse_all("20-7e 2018-201d 4e00-9fff"),
+      avoids: quotes,
+      pins: [Pin { ranges: quotes, language: "zh" }],
+    },
+    Font {
+      name: "Japanese",
+      ranges: Range.parse_all("20-7e 391-3c9 401-451 3040-30ff 4e00-9fff"),
+      avoids: Range.parse_all("370-52f"),  // These are Greek and Cyrillic.
+    },
+  ])
+
+  show(index, "Кино の歌")
+  show(index, "“东京”")
+  show(index, "“东京”", "zh-Hans")
+  show(index, "Ω の歌")  // No other font has Ω, so Japanese still draws it.
+}
+```
+```text
+Sans[Кино ] Japanese[の歌]
+Sans[“] Chinese[东京] Sans[”]
+Chinese[“东京”]
+Japanese[Ω の歌]
+```
+
+To run it: `stet run demo/avoids.stet`.
+
+- **A letter's first character decides.** Avoiding an accent doesn't avoid the letters that carry it, and a wholly invisible letter is never avoided. The ranges may be in any order, may overlap, and may include characters that the font lacks.
+- **Pins come first.** A letter that's covered by pins that hold gets their fonts, whatever those avoid.
+- **The rule for emoji fonts comes last,** and chooses among the fonts that are left. So an emoji that its emoji fonts avoid goes to a text font, and a digit that its text fonts avoid goes to an emoji font that has it.
+- **Avoiding a letter never makes it undrawable.** If every font that can draw it avoids it, they all keep it, and an optional font doesn't count. To stop a font from ever drawing a character, leave it out of the font's `ranges`.
+
+Avoided ranges don't change a scan or `fonts_for` either.
 
 ## Calls
 | Call | What it does |
@@ -95,9 +138,9 @@ None of this changes which letters are undrawable, or what a scan reports. `is_e
 | `index.scan(titles)` | Returns a `Report` of the missing characters, the letters whose marks are only in other fonts, and how many titles each optional font would complete. |
 | `Scanner(index)` | Does the same for a catalog that isn't all in memory, with `add(title)` and `report()`. |
 | `index.fonts_for(char)` | Lists the fonts that can draw a character, including optional ones. |
-| `index.footprint()` | Says how large the index's tables are. Its `bytes` include the tables for pins and emoji fonts, and its two counts don't. |
+| `index.footprint()` | Says how large the index's tables are. Its `bytes` include the tables for pins, avoided ranges and emoji fonts, and its two counts don't. |
 
-A split never uses an optional font. It has the fewest changes that the pins and emoji fonts allow. If two splits tie, the winner has the more preferred font at the first letter where they differ. NOTES.md has the finer rules.
+A split never uses an optional font. It has the fewest changes that the pins, avoided ranges and emoji fonts allow. If two splits tie, the winner has the more preferred font at the first letter where they differ. NOTES.md has the finer rules.
 
 ## Size and speed
 The index is one sorted list of 4-byte boundaries. Each begins a stretch of code points and names a set of fonts, and each distinct set is stored once, at a bit for each font. There's also a fixed 9 KB to speed up lookups. Splitting takes time in proportion to the title's length.
@@ -109,12 +152,14 @@ bench/main.stet times a million made-up titles, of which 60% are ASCII and 10% m
 | 12 | 27,000 | 44 KB | 1 ms | 0.18 s | 0.15 s |
 | 200 | 524,000 | 718 KB | 31 ms | 0.26 s | 0.22 s |
 
-Those fonts have no pins or emoji fonts, so a title that fits one font takes a shortcut. With either, every title is split letter by letter, and the benchmark's splits take about seven times as long.
+Those fonts have no pins, avoided ranges or emoji fonts, so a title that fits one font takes a shortcut. With any of those, every title is split letter by letter, and the benchmark's splits take five to seven times as long.
 
 Pins have a second table like the fonts', with its own 9 KB and a bit for each pin in each distinct set. So a thousand pins of one character each take 0.15 MB, 10,000 take 13 MB, and 50,000 take 313 MB. A letter also takes about 10 ns for each matching pin that covers it.
 
+Avoided ranges have a table of their own too, if there are any, with 9 KB and a bit for each font in each distinct set. 10,000 fonts that each avoid something different take 13 MB.
+
 ## What's proved and what's tested
-These are proved for any fonts, pins, titles and languages. rules.stet defines the words that the claims use, in terms of the fonts that you gave, and `stet prove --list-claims` prints the claims.
+These are proved for any fonts, pins, avoided ranges, titles and languages. rules.stet defines the words that the claims use, in terms of the fonts that you gave, and `stet prove --list-claims` prints the claims.
 
 **The index**
 - It lists exactly the fonts whose ranges have a character, in order of preference. Every font counts as having the invisible characters, which NOTES.md describes. Its boundaries, page directory, ASCII table and sets all agree with the ranges.
@@ -124,17 +169,18 @@ These are proved for any fonts, pins, titles and languages. rules.stet defines t
 - The runs, joined together, are exactly the title. Each run's text is what the title has at its `start`. No run is empty, and neighbors never have the same font.
 - Every run begins with a whole letter, so a letter and its marks share a font or are undrawable together. No run after the first begins with a mark, even behind invisible characters.
 - A run's font isn't optional, and has every character of the run. A letter is undrawable just if no such font has all of it.
-- Every drawable letter gets a font that it's allowed, by the rules for pins, languages and emoji in NOTES.md. In particular, an emoji gets an emoji font if one can draw it.
+- Every drawable letter gets a font that it's allowed, by the rules for pins, languages, avoided ranges and emoji in NOTES.md. In particular, an emoji gets an emoji font if one can draw it and doesn't avoid it.
+- No font draws a letter that it avoids, unless the letter is pinned to it, or every font that can draw the letter avoids it.
 - No other choice of allowed fonts for the letters has fewer changes. Of those that have as few, this one has the more preferred font at the first letter where they differ.
 - These rules allow only one answer, so the shortcut for a title that fits one font gives the same runs as the long way.
-- Pins, languages and emoji fonts never change which letters are undrawable. With no pins and no emoji fonts, a letter is allowed every font that can draw it, in any language.
+- Pins, languages, avoided ranges and emoji fonts never change which letters are undrawable. With no avoided ranges, the rules for pins and emoji choose from every font that can draw a letter. With no pins or emoji fonts either, it's allowed all of those, in any language.
 
 **A scan,** by `index.scan` or a `Scanner`
 - It counts as incomplete just the titles whose split has an undrawable run.
 - It lists each optional font once, with the greatest gain first and ties by preference, and `best_gain` gives the best of them if that completes any title, even after you've reordered them.
 - Adding a font completes exactly as many titles as its gain says. proved.stet shows this by building the new index and splitting every title again.
 - It lists just the missing characters and combinations, worst first, each with the right number of titles and the first of them.
-- Pins and emoji fonts change none of those counts and lists.
+- Pins, avoided ranges and emoji fonts change none of those counts and lists.
 
 **No panics**
 - No fonts, ranges, pins, languages or titles can make one of the calls above panic, and building, splitting and scanning always finish. The one exception is that a `Scanner` panics after 2^63 - 1 titles. Some guards are still compiled in, but each is proved never to fail.
@@ -148,8 +194,8 @@ These are proved for any fonts, pins, titles and languages. rules.stet defines t
 - **Which ranges `Range.parse_all` reads** from a text, and which texts it refuses.
 - **That the two tables of emoji properties are the Unicode library's.** A test compares them at every character.
 - **The numbers in `index.footprint()`,** and that equal sets and touching ranges are stored once.
-- **That time grows in proportion to the input.** test/large.stet runs titles of millions of characters, including single letters of that size, 10,000 fonts and 10,000 pins.
+- **That time grows in proportion to the input.** test/large.stet runs titles of millions of characters, including single letters of that size, 10,000 fonts, 10,000 pins and a million avoided ranges.
 
-Splits and scans are also compared with a plain model, on random fonts, pins, languages and titles, which would catch a slip in the claims' own definitions. Each of Unicode's marks is tried after a letter.
+Splits and scans are also compared with a plain model, on random fonts, pins, avoided ranges, languages and titles, which would catch a slip in the claims' own definitions. Each of Unicode's marks is tried after a letter.
 
 An app that may not panic proves this package's claims again when it's released. slow/importer.sh tries that, so run it after changing a proof.
