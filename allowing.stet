@@ -31,6 +31,11 @@ fn Policy.new(fonts: [Font], width: Width) -> Policy {
 
   var emoji_fonts = font_sets.empty(width), text_fonts = font_sets.empty(width)
   for id, font in fonts {
+    invariant every other, given in fonts {
+      holds(emoji_fonts, other) == (other < id and given.is_emoji)
+        and holds(text_fonts, other) == (other < id and not given.is_emoji)
+    }
+
     if font.is_emoji {
       font_sets.add(edit emoji_fonts, id)
     } else {
