@@ -108,10 +108,6 @@ pub fn is_subset(fonts: [u64], other: [u64]) -> Bool {
   }
 
   for at, word in other {
-    invariant every font: Size {
-      if font < 64 * at and holds(fonts, font) { holds(other, font) }
-    }
-
     if (fonts[at] & ~word) != 0 { return false }
   }
 

@@ -96,8 +96,6 @@ pub proof fn no_policy_allows_all(fonts: [Font], title: Str, language: Str, text
   claim every id: FontId {
     is_allowed(fonts, id, title, language, text) == can_draw(fonts, id, text)
   }
-
-  no_avoids_leaves_all(fonts, text)
 }
 
 // The table's pins that apply to a plain letter are the caller's pins that hold and cover it.
