@@ -161,32 +161,37 @@ Avoided ranges have a table of their own too, if there are any, with 9 KB and a 
 ## What's proved and what's tested
 These are proved for any fonts, pins, avoided ranges, titles and languages. rules.stet defines the words that the claims use, in terms of the fonts that you gave, and `stet prove --list-claims` prints the claims.
 
+A *letter* is what a reader sees as one character, with any marks and invisible characters that follow it. A font *can draw* a letter if the font isn't optional and its ranges have all of the letter's characters. Every font counts as having the invisible ones, such as joiners and direction marks.
+
 **The index**
-- It lists exactly the fonts whose ranges have a character, in order of preference. Every font counts as having the invisible characters, which NOTES.md describes. Its boundaries, page directory, ASCII table and sets all agree with the ranges.
+- `fonts_for` lists exactly the fonts that have a character, including optional ones, in order of preference.
 - `Range(first, last)` accepts just the ranges that are in order and within Unicode.
 
 **A split**
 - The runs, joined together, are exactly the title. Each run's text is what the title has at its `start`. No run is empty, and neighbors never have the same font.
 - Every run begins with a whole letter, so a letter and its marks share a font or are undrawable together. No run after the first begins with a mark, even behind invisible characters.
-- A run's font isn't optional, and has every character of the run. A letter is undrawable just if no such font has all of it.
-- Every drawable letter gets a font that it's allowed, by the rules for pins, languages, avoided ranges and emoji in NOTES.md. In particular, an emoji gets an emoji font if one can draw it and doesn't avoid it.
+- A run's font can draw all of its letters. A letter is undrawable if no font can draw it, and never otherwise.
+- Every drawable letter gets a font that it's allowed, by the rules for pins, languages, avoided ranges and emoji in NOTES.md. In particular, an emoji gets an emoji font if one can draw it and doesn't avoid it. A symbol that's text by default, such as ❤ with no U+FE0F after it, doesn't count as an emoji.
 - No font draws a letter that it avoids, unless the letter is pinned to it, or every font that can draw the letter avoids it.
 - No other choice of allowed fonts for the letters has fewer changes. Of those that have as few, this one has the more preferred font at the first letter where they differ.
 - These rules allow only one answer, so the shortcut for a title that fits one font gives the same runs as the long way.
-- Pins, languages, avoided ranges and emoji fonts never change which letters are undrawable. With no avoided ranges, the rules for pins and emoji choose from every font that can draw a letter. With no pins or emoji fonts either, it's allowed all of those, in any language.
+- Pins, languages, avoided ranges and emoji fonts never change which letters are undrawable.
+- If you give no pins, avoided ranges or emoji fonts, a letter is allowed every font that can draw it, whatever the language.
 
 **A scan,** by `index.scan` or a `Scanner`
-- It counts as incomplete just the titles whose split has an undrawable run.
-- It lists each optional font once, with the greatest gain first and ties by preference, and `best_gain` gives the best of them if that completes any title, even after you've reordered them.
-- Adding a font completes exactly as many titles as its gain says. proved.stet shows this by building the new index and splitting every title again.
-- It lists just the missing characters and combinations, worst first, each with the right number of titles and the first of them.
+- It counts as incomplete exactly the titles whose split has an undrawable run.
+- It gives each optional font a *gain*, which is exactly how many more titles would be complete if you added that font alone.
+- It lists each optional font once, with the greatest gain first and ties in order of preference. `best_gain` gives the best of them even if you reorder the list, or none if every gain is 0.
+- It lists exactly the missing characters and combinations. A character is missing if no font has it, apart from optional ones. A missing *combination* is an undrawable letter with no missing character, as when one font has the letter and only another has its accent. Each comes with how many titles have it and the first of those, and the ones in the most titles come first.
 - Pins, avoided ranges and emoji fonts change none of those counts and lists.
 
 **No panics**
-- No fonts, ranges, pins, languages or titles can make one of the calls above panic, and building, splitting and scanning always finish. The one exception is that a `Scanner` panics after 2^63 - 1 titles. Some guards are still compiled in, but each is proved never to fail.
+- No fonts, ranges, pins, languages or titles can make one of the calls above panic, and building, splitting and scanning always finish. The one exception is that a `Scanner` panics after 2^63 - 1 titles.
+- Even so, `stet release` rejects an app that says `must not panic` and builds an index, splits or scans. Write `must only panic explicitly` instead, and put `claim never panics` on your functions that split or scan.
 
 ### Where the proofs stop
 - **Memory and time.** Running out of memory isn't covered. While a title is being split letter by letter, it takes about 32 bytes for each letter, and 8 more for every 64 fonts, as well as its runs. A million letters, each in its own run, took 60 MB with 12 fonts, and 1.2 GB with 10,000. So limit the size of a title from outside, as you would any input. A `Scanner` keeps each distinct missing character and combination, and a million of them took 150 MB, with the report.
+- **What a font really draws.** The proofs go by the ranges that you give. Those don't say whether a font has one picture for a flag or a joined emoji. A renderer can also draw some letters that are called undrawable, as by using `é` for `e` and a combining accent.
 - **The renderer.** Which characters need no glyph, and that a mark attaches across them, is how HarfBuzz 6.0 behaves. A test compares every character with a list that was measured there. No other renderer has been tried.
 - **Unicode.** What's a grapheme, a mark or a default ignorable, and which characters have the two emoji properties, is whatever Stet's Unicode library says. The proofs take that library's claims and std's as given, including a few that their authors only assume.
 
@@ -198,4 +203,4 @@ These are proved for any fonts, pins, avoided ranges, titles and languages. rule
 
 Splits and scans are also compared with a plain model, on random fonts, pins, avoided ranges, languages and titles, which would catch a slip in the claims' own definitions. Each of Unicode's marks is tried after a letter.
 
-An app that may not panic proves this package's claims again when it's released. slow/importer.sh tries that, so run it after changing a proof.
+An app that claims `never panics` of its calls to this package proves the claims that it relies on again when it's released. slow/importer.sh tries those proofs, so run it after changing one.
