@@ -1,0 +1,43 @@
+import fontcover { Font, Gain, Index, Range }
+import ./samples { font, optional_font, pinned, shown }
+
+// It lists both vowels, but lacks U+0E4D and U+0ECD, which are their first parts.
+fn trimmed() -> Font { font("Brand", "20-7e e01-e3a e40-e4c e81-ec4") }
+
+fn with_whole_fonts(first: Font) -> Index {
+  Index([first, font("Thai", "e01-e5b"), font("Lao", "e81-edf")])
+}
+
+test "an am goes to a font that has its parts" {
+  index = with_whole_fonts(trimmed())
+  expect shown(index, "\u{e04}\u{e33}") == "Thai[\u{e04}\u{e33}]"
+  expect shown(index, "\u{e84}\u{eb3}") == "Lao[\u{e84}\u{eb3}]"
+  expect shown(index, "รัก") == "Brand[รัก]"
+  expect index.fonts_for('\u{e33}') == [1]
+}
+
+test "a pin doesn't hold for a title with an am whose part its font lacks" {
+  index = with_whole_fonts(pinned(trimmed(), "e01-e5b"))
+  expect shown(index, "รัก\u{e04}\u{e33}") == "Thai[รัก\u{e04}\u{e33}]"
+}
+
+test "an am is missing if no font has its parts, and only a font with both completes it" {
+  index =
+    Index([trimmed(), optional_font("Trim", "e01-e31 e33-e5b"), optional_font("Thai", "e01-e5b")])
+
+  expect shown(index, "\u{e04}\u{e33}") == "?[\u{e04}\u{e33}]"
+  report = index.scan(["\u{e04}\u{e33}", "รัก"])
+  expect report.incomplete_titles == 1
+  expect report.missing_chars.map(missing => missing.what) == ['\u{e33}']
+  expect report.missing_combinations.is_empty()
+  expect report.gains == [Gain { font: 2, titles: 1 }, Gain { font: 1, titles: 0 }]
+}
+
+test "an am can be pinned or avoided without its parts" {
+  first = font("First", "e01-e5b")
+  second = font("Second", "e01-e5b")
+  expect shown(Index([first, pinned(second, "e33")]), "\u{e33}") == "Second[\u{e33}]"
+
+  avoiding = Font { ..first, avoids: Range.parse_all("e33") }
+  expect shown(Index([avoiding, second]), "\u{e33}") == "Second[\u{e33}]"
+}
