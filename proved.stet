@@ -154,6 +154,21 @@ pub proof fn avoided_letters_go_elsewhere(
   prove not is_allowed(fonts, bad, title, language, text)
 }
 
+// Nobody sees a box for half of a Thai or Lao "am", whatever is pinned or avoided.
+pub proof fn am_is_drawn_whole(fonts: [Font], title: Str, language: Str) {
+  claim every run in Index(fonts).split(title, language) {
+    if run.font is some(id) and utf8_chars(run.text).has(0xe33) {
+      fonts[id].lists(0xe33) and fonts[id].lists(0xe4d) and fonts[id].lists(0xe32)
+    }
+  }
+
+  claim every run in Index(fonts).split(title, language) {
+    if run.font is some(id) and utf8_chars(run.text).has(0xeb3) {
+      fonts[id].lists(0xeb3) and fonts[id].lists(0xecd) and fonts[id].lists(0xeb2)
+    }
+  }
+}
+
 proof fn same_fonts_draw_alike(fonts: [Font], others: [Font], title: Str) {
   require are_same_fonts(fonts, others)
   claim every at: Size {

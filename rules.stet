@@ -5,7 +5,18 @@ part of fontcover
 
 // Every font is credited with the invisible characters.
 pub spec fn Font.has(self, code: Int) -> Bool {
-  ranges.has_code(@ranges, code) or invisibles.has_code(code)
+  (@lists(code) and @lists_parts_of(code)) or invisibles.has_code(code)
+}
+
+pub spec fn Font.lists(self, code: Int) -> Bool { ranges.has_code(@ranges, code) }
+
+// A renderer draws the Thai and Lao vowels "am" as two other characters each.
+pub spec fn Font.lists_parts_of(self, code: Int) -> Bool {
+  match code {
+    0xe33 => @lists(0xe4d) and @lists(0xe32)
+    0xeb3 => @lists(0xecd) and @lists(0xeb2)
+    else => true
+  }
 }
 
 pub spec fn Font.has_all(self, text: [u8]) -> Bool {

@@ -1,4 +1,5 @@
 import fontcover { Font, Gain, Index, Range }
+import ./model
 import ./samples { font, optional_font, pinned, shown }
 
 // It lists both vowels, but lacks U+0E4D and U+0ECD, which are their first parts.
@@ -40,4 +41,24 @@ test "an am can be pinned or avoided without its parts" {
 
   avoiding = Font { ..first, avoids: Range.parse_all("e33") }
   expect shown(Index([avoiding, second]), "\u{e33}") == "Second[\u{e33}]"
+}
+
+test "whichever of the vowels and their parts a font lacks, it has just what the model says" {
+  // These are all of Thai and Lao, apart from the holes.
+  var ranges = List<Range>(), first = 0xe00
+  for hole in [0xe32, 0xe33, 0xe4d, 0xeb2, 0xeb3, 0xecd] {
+    if each(false, true) { continue }
+    if first < hole { ranges.push(Range(first, hole - 1)) }
+    first = hole + 1
+  }
+
+  ranges.push(Range(first, 0xeff))
+
+  // Ranges may be in any order, and may overlap.
+  given = Font { name: "Holes", ranges: ranges.reversed() + ranges }
+  index = Index([given])
+  for code in 0xdff..=0xf00 {
+    char = try Char.of(u32(code))
+    expect index.fonts_for(char).has(0) == model.has_char(given, char)
+  }
 }

@@ -10,8 +10,16 @@ pub fn needs_no_glyph(char: Char) -> Bool {
     | 0x1_d173..=0x1_d17a | 0xe_0000..=0xe_0fff
 }
 
+fn lists(font: Font, char: Char) -> Bool {
+  font.ranges.any(range => range.first <= Int(char) <= range.last)
+}
+
 pub fn has_char(font: Font, char: Char) -> Bool {
-  needs_no_glyph(char) or font.ranges.any(range => range.first <= Int(char) <= range.last)
+  match char {
+    '\u{e33}' => "\u{e33}\u{e4d}\u{e32}".chars.all(needed => lists(font, needed))
+    '\u{eb3}' => "\u{eb3}\u{ecd}\u{eb2}".chars.all(needed => lists(font, needed))
+    else => needs_no_glyph(char) or lists(font, char)
+  }
 }
 
 pub fn can_draw(font: Font, letter: Str) -> Bool {

@@ -43,6 +43,9 @@ pub table Symbol     | char: Char {
   han                | '東'
   acute              | '\u{301}'
   burmese_vowel      | '\u{102c}'
+  thai_am            | '\u{e33}'  // This is drawn as the next two.
+  thai_nikhahit      | '\u{e4d}'
+  thai_aa            | '\u{e32}'
   arabic_number_sign | '\u{600}'  // This attaches to the character after it.
   joiner             | '\u{200d}'
   direction_mark     | '\u{200e}'
