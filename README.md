@@ -161,7 +161,7 @@ Avoided ranges have a table of their own too, if there are any, with 9 KB and a 
 ## What's proved and what's tested
 These are proved for any fonts, pins, avoided ranges, titles and languages. rules.stet defines the words that the claims use, in terms of the fonts that you gave, and `stet prove --list-claims` prints the claims.
 
-A *letter* is what a reader sees as one character, with any marks and invisible characters that follow it. A font *can draw* a letter if the font isn't optional and its ranges have all of the letter's characters. Every font counts as having the invisible ones, such as joiners and direction marks.
+A *letter* is what a reader sees as one character, with any marks and invisible characters that follow it. A font *can draw* a letter if the font isn't optional and has all of the letter's characters. It *has* those in its ranges, with two exceptions. Every font has the invisible ones, such as joiners and direction marks. And a font has the Thai vowel "am", U+0E33, only if its ranges also have U+0E4D and U+0E32, which a renderer draws in its place. The same goes for Lao U+0EB3, with U+0ECD and U+0EB2.
 
 **The index**
 - `fonts_for` lists exactly the fonts that have a character, including optional ones, in order of preference.
@@ -171,6 +171,7 @@ A *letter* is what a reader sees as one character, with any marks and invisible 
 - The runs, joined together, are exactly the title. Each run's text is what the title has at its `start`. No run is empty, and neighbors never have the same font.
 - Every run begins with a whole letter, so a letter and its marks share a font or are undrawable together. No run after the first begins with a mark, even behind invisible characters.
 - A run's font can draw all of its letters. A letter is undrawable if no font can draw it, and never otherwise.
+- No font is given a Thai or Lao "am" unless its ranges have that character and both its parts.
 - Every drawable letter gets a font that it's allowed, by the rules for pins, languages, avoided ranges and emoji in NOTES.md. In particular, an emoji gets an emoji font if one can draw it and doesn't avoid it. A symbol that's text by default, such as ❤ with no U+FE0F after it, doesn't count as an emoji.
 - No font draws a letter that it avoids, unless the letter is pinned to it, or every font that can draw the letter avoids it.
 - No other choice of allowed fonts for the letters has fewer changes. Of those that have as few, this one has the more preferred font at the first letter where they differ.
@@ -192,7 +193,7 @@ A *letter* is what a reader sees as one character, with any marks and invisible 
 ### Where the proofs stop
 - **Memory and time.** Running out of memory isn't covered. While a title is being split letter by letter, it takes about 32 bytes for each letter, and 8 more for every 64 fonts, as well as its runs. A million letters, each in its own run, took 60 MB with 12 fonts, and 1.2 GB with 10,000. So limit the size of a title from outside, as you would any input. A `Scanner` keeps each distinct missing character and combination, and a million of them took 150 MB, with the report.
 - **What a font really draws.** The proofs go by the ranges that you give. Those don't say whether a font has one picture for a flag or a joined emoji. A renderer can also draw some letters that are called undrawable, as by using `é` for `e` and a combining accent.
-- **The renderer.** Which characters need no glyph, and that a mark attaches across them, is how HarfBuzz 6.0 behaves. A test compares every character with a list that was measured there. No other renderer has been tried.
+- **The renderer.** Which characters need no glyph, that a mark attaches across them, and that "am" is drawn in two parts, is how HarfBuzz 6.0 behaves. A test compares every character with a list of invisible ones that was measured there. No other renderer has been tried.
 - **Unicode.** What's a grapheme, a mark or a default ignorable, and which characters have the two emoji properties, is whatever Stet's Unicode library says. The proofs take that library's claims and std's as given, including a few that their authors only assume.
 
 ### Only tested

@@ -19,6 +19,7 @@ part rules
 part scanning
 part splitting
 
+import ./core/am_vowels
 import ./core/clusters
 import ./core/coverage { Coverage }
 import ./core/font_sets { Width, holds }
@@ -82,11 +83,7 @@ pub fn Index.new(fonts: [Font]) -> Index {
   claim result.fonts == fonts
   claim result.names == fonts.map(font => font.name)
 
-  prove every font in fonts { is_credited(font.ranges + invisibles.all, font) } by {
-    credits_invisibles(font)
-  }
-
-  merged = Coverage(fonts.map(font => font.ranges + invisibles.all))
+  merged = Coverage(fonts.map(font => font.credited()))
   var installed = font_sets.empty(merged.width)
   for id, font in fonts {
     if not font.is_optional { font_sets.add(edit installed, id) }
@@ -106,12 +103,16 @@ pub fn Index.new(fonts: [Font]) -> Index {
   }
 }
 
-proof fn credits_invisibles(font: Font) {
-  claim is_credited(font.ranges + invisibles.all, font)
+// Returns the characters that a renderer can draw in this font.
+fn Font.credited(self) -> List<Range> {
+  claim never panics
+  claim is_credited(result, self)
 
   prove every code: Int {
     ranges.has_code(invisibles.all, code) == invisibles.has_code(code)
   }
+
+  am_vowels.without_incomplete(@ranges) + invisibles.all
 }
 
 // Returns the fonts that can draw `char`, including optional ones, in order of preference.

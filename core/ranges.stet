@@ -15,6 +15,37 @@ pub spec fn has_text(ranges: [Range], text: [u8]) -> Bool {
   every code in utf8_chars(text) { has_code(ranges, code) }
 }
 
+pub fn has(ranges: [Range], code: CodePoint) -> Bool {
+  claim result == has_code(ranges, code)
+
+  ranges.any(range => range.first <= code <= range.last)
+}
+
+// Returns ranges with the same code points, apart from `hole`.
+pub fn without(ranges: [Range], hole: CodePoint) -> List<Range> {
+  claim never panics
+  claim every code: Int {
+    has_code(result, code) == (has_code(ranges, code) and code != hole)
+  }
+
+  var kept = List<Range>()
+  for done, range in ranges {
+    invariant every code: Int {
+      has_code(kept, code) == (has_code(ranges[..done], code) and code != hole)
+    }
+
+    if range.first < hole {
+      kept.push(Range { ..range, last: min(range.last, hole - 1) })
+    }
+
+    if range.last > hole {
+      kept.push(Range { ..range, first: max(range.first, hole + 1) })
+    }
+  }
+
+  kept
+}
+
 // `written` is the range that was refused, as it was given.
 pub data InvalidRange { written: Text }
 
