@@ -7,6 +7,7 @@
 // since a renderer attaches a mark across them.
 
 import unicode
+import ./emoji
 import ./invisibles
 
 // A combining mark, such as an accent, is at this offset.
@@ -30,6 +31,27 @@ spec fn is_invisible_at(text: Str, at: Int) -> Bool {
   text.size <= Size.max_items()
     and text.bytes.decode_char(at) is some((char, _))
     and invisibles.has_code(Int(char))
+}
+
+spec fn is_tone_at(text: Str, at: Int) -> Bool {
+  text.size <= Size.max_items()
+    and text.bytes.decode_char(at) is some((char, _))
+    and 0x1_f3fb <= Int(char) <= 0x1_f3ff
+}
+
+spec fn is_picture_at(text: Str, at: Int) -> Bool {
+  text.size <= Size.max_items()
+    and text.bytes.decode_char(at) is some((char, _))
+    and emoji.pictures.has_code(Int(char))
+}
+
+// Each skin tone in the cluster from `start` to `end` begins it, or comes after a picture in it.
+spec fn has_no_stray_tone(text: Str, start: Int, end: Int) -> Bool {
+  every tone in start + 1..end {
+    if is_tone_at(text, tone) {
+      any at in start..tone { is_picture_at(text, at) }
+    }
+  }
 }
 
 // Where a cluster that begins at `start` ends.
@@ -73,6 +95,9 @@ pub spec fn cuts(text: Str) -> [Int] {
 
   // No mark is ever cut off from what's before it.
   claim every at in 1..result.size { not is_mark_next(text, result[at]) }
+
+  // An ordinary letter never has to share its font with a skin tone.
+  claim every at in 0..result.size - 1 { has_no_stray_tone(text, result[at], result[at + 1]) }
 
   // Only a proof can make a text that's too long for the Unicode library.
   if text.size <= Size.max_items() { cuts_from(text, 0) } else { [0, text.size] }

@@ -61,3 +61,37 @@ test "every text of up to four kinds of character is cut as it is in one pass" {
     for text in texts { expect cut(text) == cut_in_one_pass(text) }
   }
 }
+
+test "a skin tone stays with each of Unicode's pictures, and with no other character" {
+  tones = "\u{1f3fb}\u{1f3fc}\u{1f3fd}\u{1f3fe}\u{1f3ff}".char_list()
+  for code in 0..=0x10_ffff {
+    char = Char.of(u32(code)) else continue
+    pieces = cut("{char}{tones[code % tones.size]}")
+    expect (pieces.size == 1) == emoji.pictures.has(char)
+  }
+}
+
+test "the characters on each side of the skin tones are cut as usual" {
+  text = "\u{600}{each('\u{1f3fa}', '\u{1f400}')}"
+  expect cut(text) == [text]
+}
+
+test "wherever a skin tone is put, the text starts afresh there, unless it joins a picture" {
+  var texts: List<Text> = [""]
+  for _ in 0..3 {
+    texts = texts.flat_map(text => kinds_of_char.char_list().map(char => "{text}{char}"))
+    for text in texts {
+      for at in 0..=text.size {
+        if not text.is_boundary(at) { continue }
+        before = cut_in_one_pass(text[..at])
+        rest = "\u{1f3fd}{text[at..]}"
+        whole = text[..at] + rest
+        if before.last() is some(last) and last.contains("🎤") {
+          expect cut(whole) == cut_in_one_pass(whole)
+        } else {
+          expect cut(whole) == before + cut_in_one_pass(rest)
+        }
+      }
+    }
+  }
+}

@@ -1,4 +1,4 @@
-// Unicode's two emoji properties.
+// The three of Unicode's emoji properties that the package uses.
 
 import unicode
 import ./ranges { Range }
@@ -15,6 +15,10 @@ pub const possible: Property = find("Emoji") else panic("Unicode's emoji can't b
 // These are drawn as emoji unless U+FE0E follows.
 pub const by_default: Property =
   find("Emoji_Presentation") else panic("Unicode's emoji can't be read")
+
+// These are pictures, such as 🎤 and ©, but not the digits, the halves of flags or the skin tones.
+pub const pictures: Property =
+  find("Extended_Pictographic") else panic("Unicode's emoji can't be read")
 
 pub spec fn Property.has_code(self, code: Int) -> Bool {
   opaque

@@ -15,4 +15,5 @@ fn expect_same_as_unicode(property: Property, name: Str) {
 test "each property has just the characters that Unicode gives it" {
   expect_same_as_unicode(possible, "Emoji")
   expect_same_as_unicode(by_default, "Emoji_Presentation")
+  expect_same_as_unicode(pictures, "Extended_Pictographic")
 }

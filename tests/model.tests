@@ -26,8 +26,8 @@ pub fn can_draw(font: Font, letter: Str) -> Bool {
   not font.is_optional and letter.char_list().all(char => has_char(font, char))
 }
 
-// Returns each letter with the marks and invisible characters that follow it.
-pub fn letters(title: Str) -> List<Text> {
+// Returns each grapheme with the marks and invisible characters that follow it.
+fn marked_graphemes(title: Str) -> List<Text> {
   var found = List<Text>()
   for grapheme in unicode.graphemes(title) {
     first = grapheme.char_list()[0]
@@ -42,12 +42,33 @@ pub fn letters(title: Str) -> List<Text> {
   found
 }
 
+// A skin tone with no picture before it in its letter is read as the start of a new title.
+pub fn letters(title: Str) -> List<Text> {
+  var found = List<Text>(), rest = title
+  while marked_graphemes(rest).first() is some(whole) {
+    var letter = ""
+    for char in whole.chars {
+      is_tone = char is '\u{1f3fb}'..='\u{1f3ff}'
+      if is_tone and letter != "" and not letter.chars.any(is_picture) { break }
+      letter.push_char(char)
+    }
+
+    rest = rest[letter.size..]
+    found.push(letter)
+  }
+
+  found
+}
+
+const picture_ends: List<Int> = unicode.property_ranges("ExtPict") else panic("it's a property")
 const emoji_ends: List<Int> = unicode.property_ranges("Emoji") else panic("it's a property")
 const presentation_ends: List<Int> = unicode.property_ranges("EPres") else panic("it's a property")
 
 fn is_between(ends: [Int], char: Char) -> Bool {
   ends.chunks(2).any(pair => pair[0] <= Int(char) <= pair[1])
 }
+
+fn is_picture(char: Char) -> Bool { is_between(picture_ends, char) }
 
 fn is_emoji(letter: Str) -> Bool {
   chars = letter.char_list()

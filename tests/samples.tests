@@ -51,6 +51,7 @@ pub table Symbol     | char: Char {
   direction_mark     | '\u{200e}'
   emoji              | '🎤'
   heart              | '❤'
+  skin_tone          | '\u{1f3fd}'
   digit              | '1'
   text_selector      | '\u{fe0e}'
   emoji_selector     | '\u{fe0f}'
