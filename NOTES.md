@@ -15,6 +15,7 @@
 9. Pins, languages, avoided ranges and emoji fonts never change which letters are undrawable, anything that a scan reports, or the list of a character's fonts.
 10. A split's time is in proportion to the title's length.
 11. No font is given a Thai or Lao "am" unless it has that character and both its parts.
+12. A skin tone never makes an ordinary letter before it undrawable, and is never parted from the picture that it directly follows.
 
 ## Other rules
 ### The fonts that a letter is allowed
@@ -38,6 +39,7 @@ In those rules:
 - There are no size limits, either on a title or on how many missing combinations a scan keeps.
 - The renderer is HarfBuzz, which decides what counts as an invisible character.
 - A "letter" is a Unicode grapheme with any marks and invisible characters that follow it. So a flag, a joined emoji and a Hangul syllable each stay in one font too, and an undrawable run or a missing combination includes the invisible characters after it.
+- A skin tone (U+1F3FB to U+1F3FF) begins a new letter, as at a title's start, unless the letter that it would join already has a picture. A picture is any character with Unicode's Extended_Pictographic property, even one that takes no tone, such as ©. Marks after a stray tone belong to the tone.
 - A font can draw a letter if it has all of the letter's characters. Ranges don't say whether it has a ligature for them, or draws them in color.
 - A font has the characters in its ranges, except that it has Thai U+0E33 only if U+0E4D and U+0E32 are in them too, and Lao U+0EB3 only with U+0ECD and U+0EB2. A scan lists the "am" itself as missing, and not its part. Pinned and avoided ranges are read as they're written.
 - Invisible characters (Unicode's default ignorables, such as joiners, direction marks and variation selectors) count as being in every font.

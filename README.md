@@ -170,6 +170,7 @@ A *letter* is what a reader sees as one character, with any marks and invisible 
 **A split**
 - The runs, joined together, are exactly the title. Each run's text is what the title has at its `start`. No run is empty, and neighbors never have the same font.
 - Every run begins with a whole letter, so a letter and its marks share a font or are undrawable together. No run after the first begins with a mark, even behind invisible characters.
+- A skin tone is either the first character of its letter, or comes after a picture in it, such as ✌ or ©. So an ordinary letter never needs a font that has the tone after it. That a picture keeps its tone is only tested.
 - A run's font can draw all of its letters. A letter is undrawable if no font can draw it, and never otherwise.
 - No font is given a Thai or Lao "am" unless its ranges have that character and both its parts.
 - Every drawable letter gets a font that it's allowed, by the rules for pins, languages, avoided ranges and emoji in NOTES.md. In particular, an emoji gets an emoji font if one can draw it and doesn't avoid it. A symbol that's text by default, such as ❤ with no U+FE0F after it, doesn't count as an emoji.
@@ -194,13 +195,14 @@ A *letter* is what a reader sees as one character, with any marks and invisible 
 - **Memory and time.** Running out of memory isn't covered. While a title is being split letter by letter, it takes about 32 bytes for each letter, and 8 more for every 64 fonts, as well as its runs. A million letters, each in its own run, took 60 MB with 12 fonts, and 1.2 GB with 10,000. So limit the size of a title from outside, as you would any input. A `Scanner` keeps each distinct missing character and combination, and a million of them took 150 MB, with the report.
 - **What a font really draws.** The proofs go by the ranges that you give. Those don't say whether a font has one picture for a flag or a joined emoji. A renderer can also draw some letters that are called undrawable, as by using `é` for `e` and a combining accent.
 - **The renderer.** Which characters need no glyph, that a mark attaches across them, and that "am" is drawn in two parts, is how HarfBuzz 6.0 behaves. A test compares every character with a list of invisible ones that was measured there. No other renderer has been tried.
-- **Unicode.** What's a grapheme, a mark or a default ignorable, and which characters have the two emoji properties, is whatever Stet's Unicode library says. The proofs take that library's claims and std's as given, including a few that their authors only assume.
+- **Unicode.** What's a grapheme, a mark or a default ignorable, and which characters are emoji or pictures, is whatever Stet's Unicode library says. The proofs take that library's claims and std's as given, including a few that their authors only assume.
 
 ### Only tested
 - **Which ranges `Range.parse_all` reads** from a text, and which texts it refuses.
-- **That the two tables of emoji properties are the Unicode library's.** A test compares them at every character.
+- **That a skin tone stays with the picture that it directly follows.** A test puts a tone after each of Unicode's characters.
+- **That the three tables of emoji properties are the Unicode library's.** A test compares them at every character.
 - **The numbers in `index.footprint()`,** and that equal sets and touching ranges are stored once.
-- **That time grows in proportion to the input.** test/large.stet runs titles of millions of characters, including single letters of that size, 10,000 fonts, 10,000 pins and a million avoided ranges.
+- **That time grows in proportion to the input.** test/large.stet runs titles of millions of characters, including single letters of that size, a million stray skin tones, 10,000 fonts, 10,000 pins and a million avoided ranges.
 
 Splits and scans are also compared with a plain model, on random fonts, pins, avoided ranges, languages and titles, which would catch a slip in the claims' own definitions. Each of Unicode's marks is tried after a letter.
 

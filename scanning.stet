@@ -159,20 +159,22 @@ fn Checker.check(edit self, index: Index, title: Str, position: Int) -> Bool {
   }
 
   // A font completes the title if it can draw the whole of every cluster that's undrawable now.
-  var has_gap = false, start: Size = 0
+  var has_gap = false, cutter = clusters.Cutter(title)
   font_sets.add_all(edit @completing_fonts)
   spec var done = 0
-  while start < title.size {
-    invariant @fits(index) and 0 <= done <= letter_count(title) and start == cuts(title)[done]
+  while cutter.start < title.size {
+    invariant @fits(index) and 0 <= done <= letter_count(title)
+    invariant cutter.text == title and cutter.start == cuts(title)[done]
     invariant has_gap == any at in 0..done { not is_drawable(index.fonts, letter(title, at)) }
     invariant every id: FontId {
       holds(@completing_fonts, id)
         == (id < 64 * index.coverage.width and fills_gaps(index, id, title, done))
     }
 
-    decreases title.size - start
+    decreases title.size - cutter.start
 
-    cluster = title[start..clusters.next_cut(title, start)]
+    start = cutter.start
+    cluster = title[start..cutter.next_cut()]
     spec before = @gaps
     if not index.can_draw_with(edit @cluster_fonts, cluster) {
       has_gap = true
@@ -183,7 +185,6 @@ fn Checker.check(edit self, index: Index, title: Str, position: Int) -> Bool {
     }
 
     proof next_letter_is_noted(old @gaps, before, @gaps, index.fonts, title, done, position)
-    start += cluster.size
     spec done += 1
   }
 

@@ -142,13 +142,13 @@ fn letter_ends(title: Str) -> List<Size> {
   claim terminates
   claim are_ends(result, title)
 
-  var ends = List<Size>(), start: Size = 0
-  while start < title.size {
-    invariant ends.size <= letter_count(title) and start == cuts(title)[ends.size]
-    decreases title.size - start
+  var ends = List<Size>(), cutter = clusters.Cutter(title)
+  while cutter.start < title.size {
+    invariant cutter.text == title
+    invariant ends.size <= letter_count(title) and cutter.start == cuts(title)[ends.size]
+    decreases title.size - cutter.start
 
-    start = clusters.next_cut(title, start)
-    ends.push(start)
+    ends.push(cutter.next_cut())
   }
 
   ends

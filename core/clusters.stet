@@ -5,6 +5,9 @@
 // lets a few marks begin a grapheme, such as the Burmese vowel sign U+102C, but one that's drawn
 // apart from its letter gets a dotted circle. It keeps the invisible characters that follow too,
 // since a renderer attaches a mark across them.
+//
+// Unicode joins a skin tone to whatever is before it, but hardly any font has both letters and
+// tones. So a tone begins a new cluster, unless the one that it would join already has a picture.
 
 import unicode
 import ./emoji
@@ -45,23 +48,60 @@ spec fn is_picture_at(text: Str, at: Int) -> Bool {
     and emoji.pictures.has_code(Int(char))
 }
 
+spec fn has_picture(text: Str, start: Int, end: Int) -> Bool {
+  any at in start..end { is_picture_at(text, at) }
+}
+
 // Each skin tone in the cluster from `start` to `end` begins it, or comes after a picture in it.
 spec fn has_no_stray_tone(text: Str, start: Int, end: Int) -> Bool {
-  every tone in start + 1..end {
-    if is_tone_at(text, tone) {
-      any at in start..tone { is_picture_at(text, at) }
-    }
+  every at in start + 1..end {
+    if is_tone_at(text, at) { has_picture(text, start, at) }
   }
+}
+
+// Where the first skin tone after `start` is, or the text's size if there's none.
+spec fn tone_after(text: Str, start: Int) -> Int {
+  require 0 <= start < text.size
+  claim is_first_tone_after(text, start, result) and text.is_boundary(result)
+  decreases text.size - start
+
+  next = start + 1
+  if next == text.size or is_tone_at(text, next) { next } else { tone_after(text, next) }
+}
+
+spec fn is_first_tone_after(text: Str, start: Int, tone: Int) -> Bool {
+  start < tone <= text.size
+    and (tone == text.size or is_tone_at(text, tone))
+    and every at in start + 1..tone { not is_tone_at(text, at) }
+}
+
+// Where the grapheme at `start` ends, with the marks and invisible characters that follow it, if
+// the text stops at `limit`.
+spec fn marked_end(text: Str, start: Int, limit: Int) -> Int {
+  require 0 <= start < limit <= text.size <= Size.max_items()
+  require text.is_boundary(start) and text.is_boundary(limit)
+  claim start < result <= limit and text.is_boundary(result)
+  claim result == limit or not is_mark_next(text, result)
+  decreases limit - start
+
+  end = start + unicode.first_grapheme_size(text[start..limit])
+  continues = end < limit and (is_mark_at(text, end) or is_invisible_at(text, end))
+  if continues { marked_end(text, end, limit) } else { end }
 }
 
 // Where a cluster that begins at `start` ends.
 spec fn end_of(text: Str, start: Int) -> Int {
   require 0 <= start < text.size <= Size.max_items() and text.is_boundary(start)
   claim start < result <= text.size and text.is_boundary(result) and not is_mark_next(text, result)
-  decreases text.size - start
+  claim has_no_stray_tone(text, start, result)
 
-  end = start + unicode.first_grapheme_size(text[start..])
-  if is_mark_at(text, end) or is_invisible_at(text, end) { end_of(text, end) } else { end }
+  tone = tone_after(text, start)
+  end = marked_end(text, start, tone)
+  if end == tone < text.size and has_picture(text, start, tone) {
+    marked_end(text, start, text.size)
+  } else {
+    end
+  }
 }
 
 spec fn cuts_from(text: Str, start: Int) -> [Int] {
@@ -103,32 +143,102 @@ pub spec fn cuts(text: Str) -> [Int] {
   if text.size <= Size.max_items() { cuts_from(text, 0) } else { [0, text.size] }
 }
 
-// Returns where the cluster that begins at `start` ends.
-pub fn next_cut(text: Str, start: Size) -> Size {
-  require start < text.size and text.is_boundary(start)
+// Goes through a text's clusters in order.
+//
+// Unicode's grapheme can run on through any number of stray tones, so the search for its end stops
+// at the next one. Remembering where that is keeps the time in proportion to the text's length.
+pub type Cutter {
+  pub readonly text: Str,
+  pub readonly start: Size = 0,  // Where the next cluster begins.
+  tone: Size = 0,                // This is out of date once `start` has reached it.
+}
+  claim @start <= @text.size and @text.is_boundary(@start)
+  claim @tone <= @start or is_first_tone_after(@text, @start, @tone)
+
+pub fn Cutter.new(text: Str) -> Cutter {
+  claim result.text == text and result.start == 0
+
+  Cutter { text }
+}
+
+// Passes the next cluster, and returns where it ends.
+pub inline fn Cutter.next_cut(edit self) -> Size {
+  require @start < @text.size
   claim never panics
   claim terminates
-  claim start < result <= text.size and text.is_boundary(result)
-  claim every at in 0..cuts(text).size - 1 {
-    if cuts(text)[at] == start { result == cuts(text)[at + 1] }
+  claim @text == old @text and @start == result
+  claim old @start < result <= @text.size and @text.is_boundary(result)
+  claim every at in 0..cuts(@text).size - 1 {
+    if cuts(@text)[at] == old @start { result == cuts(@text)[at + 1] }
   }
+
+  if @tone <= @start { @tone = find_tone_after(@text, @start) }
+  var end = find_marked_end(@text, @start, @tone)
+  if end == @tone < @text.size and contains_picture(@text, @start, @tone) {
+    end = find_marked_end(@text, @start, @text.size)
+  }
+
+  @start = end
+  end
+}
+
+inline fn find_marked_end(text: Str, start: Size, limit: Size) -> Size {
+  proved require start < limit <= text.size and text.is_boundary(start) and text.is_boundary(limit)
+  claim never panics
+  claim terminates
+  claim result == marked_end(text, start, limit)
 
   var end = start
   loop {
-    invariant start <= end < text.size
+    invariant start <= end < limit
       and text.is_boundary(end)
-      and end_of(text, end) == end_of(text, start)
-    decreases text.size - end
+      and marked_end(text, end, limit) == marked_end(text, start, limit)
+    decreases limit - end
 
-    end += unicode.first_graphemes(text[end..], 1).size
-    if not continues_at(text, end) { return end }
+    end += unicode.first_graphemes(text[end..limit], 1).size
+    if end == limit or not continues_at(text, end) { return end }
   }
 }
 
-fn continues_at(text: Str, at: Int) -> Bool {
+inline fn continues_at(text: Str, at: Int) -> Bool {
   claim result == (is_mark_at(text, at) or is_invisible_at(text, at))
 
+  // No ASCII character is a mark or is invisible, so most letters need no lookup.
+  if text.bytes.get(at) is some(0..=0x7f) { return false }
   (char, _) = text.bytes.decode_char(at) else return false
   invisibles.has(char)
     or unicode.category(char) is :nonspacing_mark | :spacing_mark | :enclosing_mark
+}
+
+// In UTF-8, every skin tone begins with this byte, which few titles have.
+const tone_lead_byte = 0xf0
+
+fn find_tone_after(text: Str, start: Size) -> Size {
+  proved require start < text.size
+  claim never panics
+  claim terminates
+  claim is_first_tone_after(text, start, result)
+
+  var at = start
+  while text.bytes[at + 1..].find(tone_lead_byte) is some(skipped) {
+    invariant start <= at < text.size
+      and every passed in start + 1..=at { not is_tone_at(text, passed) }
+    decreases text.size - at
+
+    at += 1 + skipped
+    if text.bytes.decode_char(at) is some(('\u{1f3fb}'..='\u{1f3ff}', _)) { return at }
+  }
+
+  text.size
+}
+
+fn contains_picture(text: Str, start: Size, end: Size) -> Bool {
+  claim never panics
+  claim result == has_picture(text, start, end)
+
+  for at in start..end {
+    if text.bytes.decode_char(at) is some((char, _)) and emoji.pictures.has(char) { return true }
+  }
+
+  false
 }

@@ -1,10 +1,10 @@
 fn cut(text: Str) -> List<Text> {
-  var clusters = List<Text>(), start: Size = 0
-  while start < text.size {
-    end = next_cut(text, start)
+  var clusters = List<Text>(), cutter = Cutter(text)
+  while cutter.start < text.size {
+    start = cutter.start
+    end = cutter.next_cut()
     clusters.push(text[start..end])
     expect clusters.join("") == text[..end]
-    start = end
   }
 
   clusters

@@ -49,6 +49,36 @@ fn check_long_chains(index: Index) {
   }
 }
 
+// Unicode makes one grapheme of each of these titles, though all but the last are many letters.
+fn check_skin_tones() {
+  index = Index([
+    Font { name: "Brand", ranges: Range.parse_all("20-7e") },
+    Font { name: "Emoji", ranges: Range.parse_all("1f3a4 1f3fb-1f3ff 1f469 270c"), is_emoji: true },
+  ])
+
+  tones = "\u{1f3fd}".repeat(million)
+  start = Clock.monotonic()
+  check(
+    index.split("a" + tones).map(run => (run.text.size, run.font))
+        == [(1, some(0)), (tones.size, some(1))]
+      and index.scan(["a" + tones]).incomplete_titles == 0,
+    "a million stray tones",
+  )
+  check(Clock.monotonic() - start < 10s, "a million stray tones, within ten seconds")
+
+  joined = "\u{1f3fd}\u{200d}".repeat(million)
+  check(index.split(joined).map(run => run.font) == [some(1)], "a million tones with joiners")
+
+  conjunct = "\u{915}\u{94d}\u{1f3fd}".repeat(million)
+  check(
+    index.split(conjunct).size == 2 * million and index.scan([conjunct]).missing_chars.size == 2,
+    "a million tones inside a conjunct",
+  )
+
+  picture = "🎤" + "\u{301}".repeat(million) + tones
+  check(index.split(picture).map(run => run.font) == [none], "a million tones on one picture")
+}
+
 fn check_every_character(index: Index) {
   var scanner = Scanner(index)
   for code in 0..=0x10_ffff {
@@ -160,6 +190,7 @@ fn main() {
 
   check_long_titles(index)
   check_long_chains(index)
+  check_skin_tones()
   check_every_character(index)
   check_many_fonts()
   check_long_pinned_titles()
