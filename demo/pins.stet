@@ -15,7 +15,7 @@ fn main() {
   kanji = Pin { ranges: Range.parse_all("4e00-9fff"), language: "ja" }
   index = Index([
     Font { name: "Brand", ranges: Range.parse_all("20-7e a0-17f"), pins: [latin] },
-    Font { name: "Sans", ranges: Range.parse_all("20-7e a0-24f 300-36f 2764") },
+    Font { name: "Sans", ranges: Range.parse_all("20-7e a0-36f 1e00-1eff 2764") },
     Font { name: "Chinese", ranges: Range.parse_all("20-7e 4e00-9fff") },
     Font { name: "Japanese", ranges: Range.parse_all("20-7e 3040-30ff 4e00-9fff"), pins: [kanji] },
     Font { name: "Emoji", ranges: Range.parse_all("20 30-39 2764 1f389"), is_emoji: true },
@@ -26,4 +26,5 @@ fn main() {
   show(index, "I ❤\u{fe0f} NY")
   show(index, "22 🎉")
   show(index, "Sơn Tùng")  // Brand lacks ơ, so its pin is ignored for this title.
+  show(index, "Việt Nam")  // It lacks ệ too.
 }

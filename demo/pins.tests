@@ -10,5 +10,6 @@ test "the example of pins prints what the README says" {
     "Brand[I ] Emoji[❤\u{fe0f}] Brand[ NY]",
     "Brand[22 ] Emoji[🎉]",
     "Sans[Sơn Tùng]",
+    "Sans[Vi\u{1ec7}t Nam]",
   ]
 }
