@@ -10,17 +10,20 @@ fn show(index: Index, title: Str, language: Str = "") {
   Console.print(runs.join(" "))
 }
 
-fn main() {
+fn app_fonts() -> List<Font> {
   latin = Pin { ranges: Range.parse_all("41-5a 61-7a c0-24f") }  // This leaves out the space.
   kanji = Pin { ranges: Range.parse_all("4e00-9fff"), language: "ja" }
-  index = Index([
+  [
     Font { name: "Brand", ranges: Range.parse_all("20-7e a0-17f"), pins: [latin] },
     Font { name: "Sans", ranges: Range.parse_all("20-7e a0-36f 1e00-1eff 2764") },
     Font { name: "Chinese", ranges: Range.parse_all("20-7e 4e00-9fff") },
     Font { name: "Japanese", ranges: Range.parse_all("20-7e 3040-30ff 4e00-9fff"), pins: [kanji] },
     Font { name: "Emoji", ranges: Range.parse_all("20 30-39 2764 1f389"), is_emoji: true },
-  ])
+  ]
+}
 
+fn main() {
+  index = Index(app_fonts())
   show(index, "東京 (Live)")
   show(index, "東京 (Live)", "ja-JP")
   show(index, "I ❤\u{fe0f} NY")

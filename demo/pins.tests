@@ -1,4 +1,5 @@
 import system { FakeLog, FakeStdout }
+import unicode
 
 test "the example of pins prints what the README says" {
   var stdout = FakeStdout.new()
@@ -12,4 +13,19 @@ test "the example of pins prints what the README says" {
     "Sans[Sơn Tùng]",
     "Sans[Vi\u{1ec7}t Nam]",
   ]
+}
+
+test "no Latin letter that the example's fonts have changes the font inside a word" {
+  index = Index(app_fonts())
+  var cut_words = List<Text>()
+  for ends in (try unicode.property_ranges("Latin")).chunks(2) {
+    for code in ends[0]..=ends[1] {
+      letter = try Char.of(u32(code))
+      if index.fonts_for(letter).is_empty() { continue }
+      word = "a{letter}z"
+      if index.split(word).size > 1 { cut_words.push(word) }
+    }
+  }
+
+  expect cut_words == []
 }
