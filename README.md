@@ -50,22 +50,27 @@ fn show(index: Index, title: Str, language: Str = "") {
   Console.print(runs.join(" "))
 }
 
-fn main() {
-  latin = Pin { ranges: Range.parse_all("41-5a 61-7a c0-24f") }  // This leaves out the space.
+fn app_fonts() -> List<Font> {
+  // This has the Latin letters that Brand lacks too, and leaves out the space.
+  latin = Pin { ranges: Range.parse_all("41-5a 61-7a c0-2ff 1e00-1eff") }
   kanji = Pin { ranges: Range.parse_all("4e00-9fff"), language: "ja" }
-  index = Index([
+  [
     Font { name: "Brand", ranges: Range.parse_all("20-7e a0-17f"), pins: [latin] },
-    Font { name: "Sans", ranges: Range.parse_all("20-7e a0-24f 300-36f 2764") },
+    Font { name: "Sans", ranges: Range.parse_all("20-7e a0-36f 1e00-1eff 2764") },
     Font { name: "Chinese", ranges: Range.parse_all("20-7e 4e00-9fff") },
     Font { name: "Japanese", ranges: Range.parse_all("20-7e 3040-30ff 4e00-9fff"), pins: [kanji] },
     Font { name: "Emoji", ranges: Range.parse_all("20 30-39 2764 1f389"), is_emoji: true },
-  ])
+  ]
+}
 
+fn main() {
+  index = Index(app_fonts())
   show(index, "東京 (Live)")
   show(index, "東京 (Live)", "ja-JP")
   show(index, "I ❤\u{fe0f} NY")
   show(index, "22 🎉")
   show(index, "Sơn Tùng")  // Brand lacks ơ, so its pin is ignored for this title.
+  show(index, "Việt Nam")  // It lacks ệ too.
 }
 ```
 ```text
@@ -74,10 +79,12 @@ Japanese[東京] Brand[ (Live)]
 Brand[I ] Emoji[❤️] Brand[ NY]
 Brand[22 ] Emoji[🎉]
 Sans[Sơn Tùng]
+Sans[Việt Nam]
 ```
 
 To run it: `stet run demo/pins.stet`.
 
+- **A pin should cover its whole script, including the letters that its font lacks.** It's only ignored for a title if it covers the letter that the font can't draw. So a Latin pin that stopped at `24f` would give Brand[Vi] Sans[ệ] Brand[t Nam]. The one above has Vietnamese and Azerbaijani. If your titles use rarer Latin letters, such as `2c60-2c7f` or `a720-a7ff`, add those.
 - **Leave spaces out of a pin.** A pin that has the space takes it from other scripts' phrases too, so a Latin pin of `20-7e` would change font on both sides of every space in an Arabic title.
 - **A pin holds for a whole title or not at all.** If its font lacks a letter that it covers, and another font can draw that letter, the pin is ignored for that title. Each pin is judged alone, and an optional font's pins do nothing.
 - **The longest language wins.** A pin for "zh" applies to titles in "zh" and "zh-Hant", but gives way to one for "zh-Hant". A pin with no language applies to every title. ASCII case is ignored, and "_" is read as "-".

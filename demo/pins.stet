@@ -11,7 +11,8 @@ fn show(index: Index, title: Str, language: Str = "") {
 }
 
 fn app_fonts() -> List<Font> {
-  latin = Pin { ranges: Range.parse_all("41-5a 61-7a c0-24f") }  // This leaves out the space.
+  // This has the Latin letters that Brand lacks too, and leaves out the space.
+  latin = Pin { ranges: Range.parse_all("41-5a 61-7a c0-2ff 1e00-1eff") }
   kanji = Pin { ranges: Range.parse_all("4e00-9fff"), language: "ja" }
   [
     Font { name: "Brand", ranges: Range.parse_all("20-7e a0-17f"), pins: [latin] },

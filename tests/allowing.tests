@@ -59,6 +59,18 @@ test "a pin whose font lacks one of its letters is ignored for the whole title" 
   expect as_designed("Sơn 東京", "ja") == "Sans[Sơn ] JP[東京]"
 }
 
+// This is the README's Latin pin.
+const latin = "41-5a 61-7a c0-2ff 1e00-1eff"
+
+test "a pin that covers the letters that its font lacks makes no patchwork of them" {
+  index =
+    Index([pinned(font("Brand", "20-7e a0-17f"), latin), font("Sans", "20-7e a0-36f 1e00-1eff")])
+
+  expect shown(index, "Vi\u{1ec7}t Nam") == "Sans[Vi\u{1ec7}t Nam]"
+  expect shown(index, "Göz\u{259}l") == "Sans[Göz\u{259}l]"
+  expect shown(index, "Déjà Vu") == "Brand[Déjà Vu]"
+}
+
 test "the matching pin with the longest language wins" {
   expect as_designed("東京", each("ja", "JA_jp")) == "JP[東京]"
   expect as_designed("東京", "zh-Hant-TW") == "TC[東京]"
