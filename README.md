@@ -92,6 +92,49 @@ To run it: `stet run demo/pins.stet`.
 
 None of this changes which letters are undrawable, or what a scan reports. `is_emoji`, `pins`, `avoids` and the language may all be left out, but a pattern that takes a `Font` apart has to name the three fields or end with `..`.
 
+## Keeping a word in one font
+A split knows nothing of words. The order of preference settles a tie, even if that changes the font inside a word where a space would cost no more. So with no pins, the fonts below give Japanese[東京 Dvo] Sans[řák], and part a Persian word from its last letter, which should be joined to it.
+
+To prevent that, **pin the script to every font that should draw it.** A font that lacks one of the title's letters in that script then gives up all of them. This has the same imports and `show` as the last example.
+
+```stet
+fn latin_fonts() -> List<Font> {
+  script = Pin { ranges: Range.parse_all("41-5a 61-7a c0-2ff 1e00-1eff") }
+  [
+    Font { name: "Japanese", ranges: Range.parse_all("20-7e a0-ff 4e00-9fff"), pins: [script] },
+    Font { name: "Sans", ranges: Range.parse_all("20-7e a0-24f"), pins: [script] },
+  ]
+}
+
+fn arabic_fonts() -> List<Font> {
+  script = Pin { ranges: Range.parse_all("600-6ff") }
+  [
+    Font { name: "Arabic", ranges: Range.parse_all("20-7e 621-652"), pins: [script] },
+    Font { name: "Persian", ranges: Range.parse_all("20 600-6ff"), pins: [script] },
+  ]
+}
+
+fn main() {
+  latin = Index(latin_fonts())
+  show(latin, "東京 Dvořák")
+  show(latin, "東京 Live")
+
+  arabic = Index(arabic_fonts())
+  show(arabic, "Live عشقی")  // Only Persian has this word's last letter.
+  show(arabic, "Live عشق")
+}
+```
+```text
+Japanese[東京 ] Sans[Dvořák]
+Japanese[東京 Live]
+Arabic[Live ] Persian[عشقی]
+Arabic[Live عشق]
+```
+
+To run it: `stet run demo/words.stet`.
+
+A word can still be cut if none of those fonts has all of the title's letters in the script, or at a character that the pin leaves out, such as an apostrophe.
+
 ## Letters that a font draws badly
 Japanese and Chinese fonts carry full-width Cyrillic, Greek and curly quotes, and using those saves a font change. A font's `avoids` rules it out for such letters, and leaves the choice among the other fonts open. This has the same imports and `show` as the last example.
 

@@ -1,5 +1,5 @@
 // Keeps a tie from changing the font inside a word. README.md shows this example.
-import fontcover { Font, Index, Range }
+import fontcover { Font, Index, Pin, Range }
 
 fn show(index: Index, title: Str, language: Str = "") {
   runs = index.split(title, language).map(run => {
@@ -11,16 +11,18 @@ fn show(index: Index, title: Str, language: Str = "") {
 }
 
 fn latin_fonts() -> List<Font> {
+  script = Pin { ranges: Range.parse_all("41-5a 61-7a c0-2ff 1e00-1eff") }
   [
-    Font { name: "Japanese", ranges: Range.parse_all("20-7e a0-ff 4e00-9fff") },
-    Font { name: "Sans", ranges: Range.parse_all("20-7e a0-24f") },
+    Font { name: "Japanese", ranges: Range.parse_all("20-7e a0-ff 4e00-9fff"), pins: [script] },
+    Font { name: "Sans", ranges: Range.parse_all("20-7e a0-24f"), pins: [script] },
   ]
 }
 
 fn arabic_fonts() -> List<Font> {
+  script = Pin { ranges: Range.parse_all("600-6ff") }
   [
-    Font { name: "Arabic", ranges: Range.parse_all("20-7e 621-652") },
-    Font { name: "Persian", ranges: Range.parse_all("20 600-6ff") },
+    Font { name: "Arabic", ranges: Range.parse_all("20-7e 621-652"), pins: [script] },
+    Font { name: "Persian", ranges: Range.parse_all("20 600-6ff"), pins: [script] },
   ]
 }
 

@@ -71,6 +71,23 @@ test "a pin that covers the letters that its font lacks makes no patchwork of th
   expect shown(index, "Déjà Vu") == "Brand[Déjà Vu]"
 }
 
+test "a tie can cut a word, unless its script is pinned to both fonts" {
+  fonts = [font("JP", "20-7e a0-ff 4e00-9fff"), font("Sans", "20-7e a0-24f")]
+  expect shown(Index(fonts), "東京 Dvořák") == "JP[東京 Dvo] Sans[řák]"
+
+  index = Index(fonts.map(plain => pinned(plain, latin)))
+  expect shown(index, "東京 Dvořák") == "JP[東京 ] Sans[Dvořák]"
+  expect shown(index, "東京 Live") == "JP[東京 Live]"
+}
+
+test "a Persian word stays whole if its script is pinned to both fonts" {
+  fonts = [font("Arabic", "20-7e 621-652"), font("Persian", "20 600-6ff")]
+  index = Index(fonts.map(plain => pinned(plain, "600-6ff")))
+  stem = "\u{639}\u{634}\u{642}"
+  expect shown(index, "Live {stem}\u{6cc}") == "Arabic[Live ] Persian[{stem}\u{6cc}]"
+  expect shown(index, "Live {stem}") == "Arabic[Live {stem}]"
+}
+
 test "the matching pin with the longest language wins" {
   expect as_designed("東京", each("ja", "JA_jp")) == "JP[東京]"
   expect as_designed("東京", "zh-Hant-TW") == "TC[東京]"
