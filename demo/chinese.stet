@@ -1,0 +1,24 @@
+// Gives each kind of Chinese its own font. README.md shows this example.
+import fontcover { Font, Index, Pin, Range }
+
+fn show(index: Index, title: Str, language: Str = "") {
+  runs = index.split(title, language).map(run => {
+    name: Str = if run.font is some(font) { index.names[font] } else { "undrawable" }
+    "{name}[{run.text}]"
+  })
+
+  Console.print(runs.join(" "))
+}
+
+fn app_fonts() -> List<Font> {
+  han = Range.parse_all("4e00-9fff")
+  [
+    Font { name: "Simplified", ranges: han, pins: [Pin { ranges: han, language: "zh" }] },
+    Font { name: "Traditional", ranges: han, pins: [Pin { ranges: han, language: "zh-Hant" }] },
+  ]
+}
+
+fn main() {
+  index = Index(app_fonts())
+  for language in ["zh-CN", "zh-TW", "zh_HK"] { show(index, "直骨", language) }
+}
