@@ -87,10 +87,37 @@ To run it: `stet run demo/pins.stet`.
 - **A pin should cover its whole script, including the letters that its font lacks.** It's only ignored for a title if it covers the letter that the font can't draw. So a Latin pin that stopped at `24f` would give Brand[Vi] Sans[ệ] Brand[t Nam]. The one above has Vietnamese and Azerbaijani. If your titles use rarer Latin letters, such as `2c60-2c7f` or `a720-a7ff`, add those.
 - **Leave spaces out of a pin.** A pin that has the space takes it from other scripts' phrases too, so a Latin pin of `20-7e` would change font on both sides of every space in an Arabic title.
 - **A pin holds for a whole title or not at all.** If its font lacks a letter that it covers, and another font can draw that letter, the pin is ignored for that title. Each pin is judged alone, and an optional font's pins do nothing.
-- **The longest language wins.** A pin for "zh" applies to titles in "zh" and "zh-Hant", but gives way to one for "zh-Hant". A pin with no language applies to every title. ASCII case is ignored, and "_" is read as "-".
+- **The longest language wins.** A pin for "zh" applies to titles in "zh" and "zh-Hant", but gives way to one for "zh-Hant". A Traditional font needs more pins than that, as the next section shows. A pin with no language applies to every title. ASCII case is ignored, and "_" is read as "-".
 - **Emoji go to the emoji fonts,** whatever is pinned, and other letters stay out of those fonts unless they're pinned there. If no font of the right kind can draw a letter, it gets one that can.
 
 None of this changes which letters are undrawable, or what a scan reports. `is_emoji`, `pins`, `avoids` and the language may all be left out, but a pattern that takes a `Font` apart has to name the three fields or end with `..`.
+
+## Simplified and Traditional Chinese
+**A region doesn't imply a script.** Languages are matched by their spelling, so a pin for "zh-Hant" doesn't apply to a title in "zh-TW", which would get the font for "zh". A Traditional font needs pins for "zh-Hant", "zh-TW", "zh-HK" and "zh-MO". This has the same imports and `show` as the last example.
+
+```stet
+fn app_fonts() -> List<Font> {
+  han = Range.parse_all("4e00-9fff")
+  traditional =
+    ["zh-Hant", "zh-TW", "zh-HK", "zh-MO"].map(language => Pin { ranges: han, language })
+  [
+    Font { name: "Simplified", ranges: han, pins: [Pin { ranges: han, language: "zh" }] },
+    Font { name: "Traditional", ranges: han, pins: traditional },
+  ]
+}
+
+fn main() {
+  index = Index(app_fonts())
+  for language in ["zh-CN", "zh-TW", "zh_HK"] { show(index, "直骨", language) }
+}
+```
+```text
+Simplified[直骨]
+Traditional[直骨]
+Traditional[直骨]
+```
+
+To run it: `stet run demo/chinese.stet`.
 
 ## Keeping a word in one font
 A split knows nothing of words. The order of preference settles a tie, even if that changes the font inside a word where a space would cost no more. So with no pins, the fonts below give Japanese[東京 Dvo] Sans[řák], and part a Persian word from its last letter, which should be joined to it.

@@ -12,9 +12,11 @@ fn show(index: Index, title: Str, language: Str = "") {
 
 fn app_fonts() -> List<Font> {
   han = Range.parse_all("4e00-9fff")
+  traditional =
+    ["zh-Hant", "zh-TW", "zh-HK", "zh-MO"].map(language => Pin { ranges: han, language })
   [
     Font { name: "Simplified", ranges: han, pins: [Pin { ranges: han, language: "zh" }] },
-    Font { name: "Traditional", ranges: han, pins: [Pin { ranges: han, language: "zh-Hant" }] },
+    Font { name: "Traditional", ranges: han, pins: traditional },
   ]
 }
 

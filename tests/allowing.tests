@@ -96,6 +96,19 @@ test "the matching pin with the longest language wins" {
   expect as_designed("東の", "zh") == "SC[東] JP[の]"
 }
 
+test "a region doesn't imply a script, so it needs a pin of its own" {
+  han = "4e00-9fff"
+  simplified = pinned(font("SC", han), han, "zh")
+  var traditional = pinned(font("TC", han), han, "zh-Hant")
+  expect shown(Index([simplified, traditional]), "直骨", "zh-TW") == "SC[直骨]"
+
+  for language in ["zh-TW", "zh-HK", "zh-MO"] { traditional = pinned(traditional, han, language) }
+
+  index = Index([simplified, traditional])
+  expect shown(index, "直骨", each("zh-TW", "zh_HK")) == "TC[直骨]"
+  expect shown(index, "直骨", "zh-CN") == "SC[直骨]"
+}
+
 test "an undrawable letter doesn't stop a pin holding" {
   expect as_designed("東\u{9fff}京", "ja") == "JP[東] ?[\u{9fff}] JP[京]"
 }
