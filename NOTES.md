@@ -1,7 +1,7 @@
 # Notes
 
 ## Open questions about the spec
-- **What if every font that can draw a letter avoids it?** The ticket says that an avoided letter is taken from its font and goes to another, but here there's no other. Taking it anyway would call it undrawable though one of the app's fonts can draw it, which rule 2 forbids. So for now those fonts all keep the letter, and the rule for emoji fonts chooses among them. To have such a letter reported as undrawable, leave it out of the font's ranges.
+None.
 
 ## Rules that must always hold
 1. A letter and its attached marks share one font, or are reported as undrawable together.
@@ -22,7 +22,7 @@
 Of the fonts that can draw it:
 1. A wholly invisible letter is allowed all.
 2. A letter covered by pins that hold is allowed the fonts of those with the longest language, where no language is shortest. These may be emoji fonts, and may avoid the letter.
-3. Otherwise the fonts that avoid the letter are ruled out, unless that would leave none.
+3. Otherwise the fonts that avoid the letter are ruled out. If every font that can draw it avoids it, they all keep it.
 4. Of the fonts that are left, an emoji is allowed the emoji fonts, and any other letter the fonts that aren't emoji fonts. If there are none, it's allowed all that are left.
 
 In those rules:
