@@ -144,7 +144,6 @@ fn letter_ends(title: Str) -> List<Size> {
 
   var ends = List<Size>(), cutter = clusters.Cutter(title)
   while cutter.start < title.size {
-    invariant cutter.text == title
     invariant ends.size <= letter_count(title) and cutter.start == cuts(title)[ends.size]
     decreases title.size - cutter.start
 

@@ -61,6 +61,7 @@ pub fn choose_fonts(options: [u64], width: Width) -> List<Size?> {
   var chosen = List<Size?>.filled(starts.size, none), current: Choice? = none
   spec var held_before: [Size?] = [none]
   for piece, start in starts {
+    // Each choice so far was the best, given the font before it.
     invariant pieces.are_best_steps(chosen, held_before, piece)
     invariant held_before[piece] == current?.font and pieces.is_in_range(current?.font)
     invariant if current is some(held) { held.changes == pieces.least_cost(piece, held.font) }
@@ -126,6 +127,7 @@ fn best_starts(options: [u64], width: Width) -> List<Choice?> {
     prove not pieces.is_undrawable(piece)
     font_sets.intersect(edit leaders, fonts)
     if font_sets.is_empty(leaders) {
+      // No font that leads at the next piece can draw this one.
       prove pieces.forces_change(piece)
       leaders.copy_from(fonts)
       changes += 1

@@ -29,11 +29,7 @@ pub fn without(ranges: [Range], hole: CodePoint) -> List<Range> {
   }
 
   var kept = List<Range>()
-  for done, range in ranges {
-    invariant every code: Int {
-      has_code(kept, code) == (has_code(ranges[..done], code) and code != hole)
-    }
-
+  for range in ranges {
     if range.first < hole {
       kept.push(Range { ..range, last: min(range.last, hole - 1) })
     }

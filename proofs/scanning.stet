@@ -106,6 +106,8 @@ proof fn next_letter_is_noted(
 
   prove title.bytes[..cuts(title)[count + 1]]
     == title.bytes[..cuts(title)[count]] + letter(title, count)
+
+  // So a missing character is in the earlier letters, or in this one.
   prove every char: Char {
     has_missing_char(fonts, title.bytes[..cuts(title)[count + 1]], char)
       == (has_missing_char(fonts, title.bytes[..cuts(title)[count]], char)

@@ -59,6 +59,7 @@ proof fn one_font_is_best(fonts: [Font], title: Str, language: Str, plan: [FontI
   require plan.size == letter_count(title) and every font in plan { font == best }
   claim is_best_plan_in(fonts, title, plan, language)
 
+  // A font that can draw the title can draw each of its letters.
   can_draw_by_letters(fonts, best, title)
   prove every at in 0..letter_count(title) {
     is_allowed(fonts, best, title, language, letter(title, at))
