@@ -34,6 +34,21 @@ test "other letters avoid an emoji font, unless no other can draw them" {
   expect shown(Index([emoji_font("Emoji", "30-39"), font("Text", "30-39")]), "22") == "Text[22]"
 }
 
+test "a flag's tags are invisible, so it doesn't need the font that lists them" {
+  index = Index([emoji_font("Old", "1f3f4"), emoji_font("New", "1f3f4 e0061-e007f")])
+  scotland = "\u{1f3f4}\u{e0067}\u{e0062}\u{e0073}\u{e0063}\u{e0074}\u{e007f}"
+  expect shown(index, scotland) == "Old[{scotland}]"
+  expect index.scan([scotland]).incomplete_titles == 0
+}
+
+test "a joined emoji whose parts are text by default needs its selectors to count as an emoji" {
+  index = Index([emoji_font("Emoji", "26a7 1f3f3"), font("Text", "26a7 1f3f3")])
+  bare = "\u{1f3f3}\u{200d}\u{26a7}"
+  selected = "\u{1f3f3}\u{fe0f}\u{200d}\u{26a7}\u{fe0f}"
+  expect shown(index, bare) == "Text[{bare}]"
+  expect shown(index, selected) == "Emoji[{selected}]"
+}
+
 test "a wholly invisible letter is allowed any font" {
   expect as_designed("\u{200e}🎉") == "Emoji[\u{200e}🎉]"
   expect shown(Index([emoji_font("Emoji", ""), font("Text", "")]), "\u{200e}") == "Emoji[\u{200e}]"
@@ -78,6 +93,13 @@ test "a tie can cut a word, unless its script is pinned to both fonts" {
   index = Index(fonts.map(plain => pinned(plain, latin)))
   expect shown(index, "東京 Dvořák") == "JP[東京 ] Sans[Dvořák]"
   expect shown(index, "東京 Live") == "JP[東京 Live]"
+}
+
+test "a word can still be cut at a character that its script's pin leaves out" {
+  fonts = [font("JP", "20-7e a0-ff 2019"), font("Sans", "20-7e a0-24f")]
+  index = Index(fonts.map(plain => pinned(plain, latin)))
+  expect shown(index, "Dvořák\u{2019}s") == "Sans[Dvořák] JP[\u{2019}] Sans[s]"
+  expect shown(index, "Bach\u{2019}s") == "JP[Bach\u{2019}s]"
 }
 
 test "a Persian word stays whole if its script is pinned to both fonts" {

@@ -34,6 +34,18 @@ test "an am is missing if no font has its parts, and only a font with both compl
   expect report.gains == [Gain { font: 2, titles: 1 }, Gain { font: 1, titles: 0 }]
 }
 
+test "an am is missing if it's in one font and its ring is in another" {
+  index = Index([font("Vowels", "e81-eb3"), font("Ring", "ecd"), optional_font("Lao", "e81-edf")])
+  title = "\u{e84}\u{eb3}"
+  expect shown(index, title) == "?[{title}]"
+  expect index.fonts_for('\u{eb3}') == [2]
+
+  report = index.scan([title])
+  expect report.missing_chars.map(missing => missing.what) == ['\u{eb3}']
+  expect report.missing_combinations.is_empty()
+  expect report.gains == [Gain { font: 2, titles: 1 }]
+}
+
 test "an am can be pinned or avoided without its parts" {
   first = font("First", "e01-e5b")
   second = font("Second", "e01-e5b")

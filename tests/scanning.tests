@@ -18,6 +18,21 @@ test "a font gets no credit for a title that it only partly mends" {
   expect report.gains == [Gain { font: 6, titles: 1 }, Gain { font: 5, titles: 0 }]
 }
 
+test "a title that needs two optional fonts counts for neither" {
+  index = Index([
+    font("Brand", "20-7e"),
+    optional_font("Han", "4e00-9fff"),
+    optional_font("Kana", "3040-30ff"),
+    optional_font("Thai", "e01-e5b"),
+  ])
+
+  report = index.scan(["東京の歌", "東京の歌", "東京の歌", "รัก"])
+  expect report.incomplete_titles == 4
+  expect report.gains
+    == [Gain { font: 3, titles: 1 }, Gain { font: 1, titles: 0 }, Gain { font: 2, titles: 0 }]
+  expect report.best_gain() == Gain { font: 3, titles: 1 }
+}
+
 test "the more preferred font wins a tie" {
   expect app_index().scan(["나", "รัก"]).best_gain() == Gain { font: 5, titles: 1 }
 }

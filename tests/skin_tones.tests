@@ -29,3 +29,14 @@ test "a picture keeps its skin tone, even if no one font has both" {
   expect report.missing_chars.is_empty()
   expect report.missing_combinations.map(missing => missing.what) == titles
 }
+
+test "a skin tone joins a picture that takes none, and a stray one takes the marks after it" {
+  index = Index([font("Brand", "20-7e a9 301"), emoji_font("Emoji", "1f3fb-1f3ff")])
+  expect shown(index, "a©\u{1f3fd}") == "Brand[a] ?[©\u{1f3fd}]"
+  expect shown(index, "e\u{1f3fd}\u{301}") == "Brand[e] ?[\u{1f3fd}\u{301}]"
+
+  report = index.scan(["a©\u{1f3fd}", "e\u{1f3fd}\u{301}"])
+  expect report.missing_chars.is_empty()
+  expect report.missing_combinations.map(missing => missing.what)
+    == ["©\u{1f3fd}", "\u{1f3fd}\u{301}"]
+}

@@ -56,6 +56,13 @@ test "a Hangul filler needs a font that has it" {
   expect Index([latin]).scan([title]).missing_chars.map(missing => missing.what) == ['\u{3164}']
 }
 
+test "a tab or a line break needs a font that has it" {
+  index = Index([font("Brand", "20-7e")])
+  title = "a\tb\r\n"
+  expect shown(index, title) == "Brand[a] ?[\t] Brand[b] ?[\r\n]"
+  expect index.scan([title]).missing_chars.map(missing => missing.what) == ['\t', '\n', '\r']
+}
+
 test "a composed letter doesn't stand in for its parts" {
   expect shown(Index([font("Latin", "20-7e e9")]), "ée\u{301}") == "Latin[é] ?[e\u{301}]"
 }
