@@ -32,7 +32,8 @@ fn make_fonts(count: Size, edit rng: random.Rng) -> List<Font> {
 }
 
 // The first font pins the Latin letters, and each Han font pins Han for a language of its own.
-fn with_policy(take fonts: List<Font>) -> List<Font> {
+// The fonts that have emoji are marked as emoji fonts.
+fn with_pins_and_emoji(take fonts: List<Font>) -> List<Font> {
   for id in 0..fonts.size {
     script = Script.all[id % Script.all.size]
     ranges: List<Range> = [Range(script.first, script.last)]
@@ -92,7 +93,7 @@ fn main() {
     Console.print("  {runs} runs, {report.incomplete_titles} incomplete titles")
     Console.print("  {index.footprint()}")
 
-    pinned = Index(with_policy(fonts))
+    pinned = Index(with_pins_and_emoji(fonts))
     pinned_runs =
       timed("split with pins", () => titles.sum(title => pinned.split(title, "x-7").size))
     Console.print("  {pinned_runs} runs")

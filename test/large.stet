@@ -9,6 +9,16 @@ fn check(is_right: Bool, label: Str) {
   Console.print("ok: {label}")
 }
 
+// Returns the first `count` Han characters, from U+4E00 on.
+fn han_title(count: Size) -> Text {
+  var title = ""
+  for n in 0..count {
+    title.push_char(Char.of(u32(0x4e00 + n)) else panic("it's in Han"))
+  }
+
+  title
+}
+
 fn check_long_titles(index: Index) {
   check(index.split("a東".repeat(million)).size == 2 * million, "a change at every letter")
 
@@ -99,11 +109,7 @@ fn check_many_fonts() {
   }))
 
   // Each font has two neighboring characters, so the best split uses every other font.
-  var title = ""
-  for id in 0..10_000 {
-    title.push_char(Char.of(u32(0x4e00 + id)) else panic("it's in Han"))
-  }
-
+  title = han_title(10_000)
   expected = List.filled_by(5000, run => some(Size(2 * run)))
   check(index.split(title).map(run => run.font) == expected, "ten thousand fonts")
 }
@@ -137,11 +143,7 @@ fn check_many_pins() {
     Font { name: "Second", ranges, pins: ranges.map(range => Pin { ranges: [range] }) },
   ])
 
-  var title = ""
-  for n in 0..20_000 {
-    title.push_char(Char.of(u32(0x4e00 + n)) else panic("it's in Han"))
-  }
-
+  title = han_title(20_000)
   expected = List.filled_by(20_000, n => some(Size(n % 2)))
   check(index.split(title).map(run => run.font) == expected, "ten thousand pins")
 }
@@ -172,11 +174,7 @@ fn check_many_avoiding_fonts() {
     avoids: [Range(0, 0x4dff + id), Range(0x4e01 + id, 0x10_ffff)],
   }))
 
-  var title = ""
-  for id in 0..10_000 {
-    title.push_char(Char.of(u32(0x4e00 + id)) else panic("it's in Han"))
-  }
-
+  title = han_title(10_000)
   expected = List.filled_by(10_000, id => some(Size(id)))
   check(index.split(title).map(run => run.font) == expected, "ten thousand fonts that avoid")
 }

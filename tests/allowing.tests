@@ -2,7 +2,7 @@ import fontcover { Font, Gain, Index }
 import random
 import ./samples {
   Symbol, emoji_font, font, optional_font, pinned, random_fonts, random_language, random_title,
-  shown, with_random_avoids, with_random_policy,
+  shown, with_random_policy,
 }
 
 fn designed_fonts() -> List<Font> {
@@ -205,14 +205,7 @@ test "a policy changes nothing about what can be drawn" (seed: u64) {
   var rng = random.new(seed)
   fonts = random_fonts(edit rng)
   plain = Index(fonts)
-  designed = Index(
-    if each(false, true) {
-      with_random_avoids(fonts, edit rng)
-    } else {
-      with_random_policy(fonts, edit rng)
-    }
-  )
-
+  designed = Index(with_random_policy(fonts, edit rng))
   titles = List.filled_by(30, _ => random_title(edit rng))
   expect designed.scan(titles) == plain.scan(titles)
   for symbol in Symbol.all {

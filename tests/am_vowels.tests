@@ -1,6 +1,6 @@
 import fontcover { Font, Gain, Index, Range }
 import ./model
-import ./samples { font, optional_font, pinned, shown }
+import ./samples { avoiding, font, optional_font, pinned, shown }
 
 // It lists both vowels, but lacks U+0E4D and U+0ECD, which are their first parts.
 fn trimmed() -> Font { font("Brand", "20-7e e01-e3a e40-e4c e81-ec4") }
@@ -50,9 +50,7 @@ test "an am can be pinned or avoided without its parts" {
   first = font("First", "e01-e5b")
   second = font("Second", "e01-e5b")
   expect shown(Index([first, pinned(second, "e33")]), "\u{e33}") == "Second[\u{e33}]"
-
-  avoiding = Font { ..first, avoids: Range.parse_all("e33") }
-  expect shown(Index([avoiding, second]), "\u{e33}") == "Second[\u{e33}]"
+  expect shown(Index([avoiding(first, "e33"), second]), "\u{e33}") == "Second[\u{e33}]"
 }
 
 test "whichever of the vowels and their parts a font lacks, it has just what the model says" {

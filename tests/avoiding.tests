@@ -1,7 +1,5 @@
-import fontcover { Font, Index, Range }
-import ./samples { emoji_font, font, optional_font, pinned, shown }
-
-fn avoiding(base: Font, ranges: Str) -> Font { Font { ..base, avoids: Range.parse_all(ranges) } }
+import fontcover { Font, Index }
+import ./samples { avoiding, emoji_font, font, optional_font, pinned, shown }
 
 fn designed_fonts() -> List<Font> {
   [

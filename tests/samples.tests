@@ -8,11 +8,15 @@ pub fn optional_font(name: Str, ranges: Str) -> Font {
   Font { ..font(name, ranges), is_optional: true }
 }
 
+pub fn emoji_font(name: Str, ranges: Str) -> Font { Font { ..font(name, ranges), is_emoji: true } }
+
 pub fn pinned(base: Font, ranges: Str, language: Str = "") -> Font {
   Font { ..base, pins: base.pins + [Pin { ranges: Range.parse_all(ranges), language }] }
 }
 
-pub fn emoji_font(name: Str, ranges: Str) -> Font { Font { ..font(name, ranges), is_emoji: true } }
+pub fn avoiding(base: Font, ranges: Str) -> Font {
+  Font { ..base, avoids: Range.parse_all(ranges) }
+}
 
 pub fn app_index() -> Index {
   Index([
@@ -65,6 +69,12 @@ pub fn random_title(edit rng: random.Rng) -> Text {
   title_of(List.filled_by(rng.below(16), _ => Symbol.all[rng.below(Symbol.all.size)]))
 }
 
+// Returns about this share of the symbols.
+fn random_ranges(edit rng: random.Rng, percent_covered: Int) -> List<Range> {
+  covered = Symbol.all.filter(_ => rng.below(100) < percent_covered)
+  covered.map(symbol => Range(Int(symbol.char), Int(symbol.char)))
+}
+
 // Returns up to six fonts that have some of the symbols. At times there are many empty fonts among
 // them, so that a set takes several words.
 pub fn random_fonts(edit rng: random.Rng) -> List<Font> {
@@ -75,8 +85,7 @@ pub fn random_fonts(edit rng: random.Rng) -> List<Font> {
       fonts.grow_by(rng.below(70), Font { name: "empty", ranges: [] })
     }
 
-    covered = Symbol.all.filter(_ => rng.below(100) < percent_covered)
-    ranges = covered.map(symbol => Range(Int(symbol.char), Int(symbol.char)))
+    ranges = random_ranges(edit rng, percent_covered)
     fonts.push(Font { name: "random", ranges, is_optional: rng.below(3) == 0 })
   }
 
@@ -87,28 +96,29 @@ const languages: List<Text> = ["", "", "zh", "ZH", "zh-Hant", "zh_hant", "zh-Han
 
 pub fn random_language(edit rng: random.Rng) -> Text { languages[rng.below(languages.size)] }
 
-fn random_ranges(edit rng: random.Rng) -> List<Range> {
-  percent_covered = rng.below(80)
-  covered = Symbol.all.filter(_ => rng.below(100) < percent_covered)
-  covered.map(symbol => Range(Int(symbol.char), Int(symbol.char)))
-}
-
 fn random_pin(edit rng: random.Rng) -> Pin {
-  Pin { ranges: random_ranges(edit rng), language: random_language(edit rng) }
+  percent_covered = rng.below(80)
+  Pin { ranges: random_ranges(edit rng, percent_covered), language: random_language(edit rng) }
 }
 
-// Returns the same fonts, with some pins and some emoji fonts. The empty fonts get pins too, so at
+// Returns the same fonts, with random pins, avoided ranges and emoji fonts. The test that calls
+// this runs once for each mix of those three, including none. The empty fonts get pins too, so at
 // times a set of pins takes several words.
 pub fn with_random_policy(fonts: [Font], edit rng: random.Rng) -> List<Font> {
-  fonts.map(plain => {
-    pins = List.filled_by(rng.below(4), _ => random_pin(edit rng))
-    Font { ..plain, is_emoji: rng.below(3) == 0, pins }
-  })
-}
+  has_pins = each(false, true)
+  has_avoids = each(false, true)
+  has_emoji_fonts = each(false, true)
 
-// Returns the same fonts, with some ranges to avoid. Half the time they have pins and emoji fonts
-// too.
-pub fn with_random_avoids(fonts: [Font], edit rng: random.Rng) -> List<Font> {
-  avoiding = fonts.map(plain => Font { ..plain, avoids: random_ranges(edit rng) })
-  if rng.below(2) == 0 { avoiding } else { with_random_policy(avoiding, edit rng) }
+  var designed = copy fonts
+  for edit given in designed {
+    percent_avoided = rng.below(80)
+    if has_pins {
+      given.pins = List.filled_by(rng.below(4), _ => random_pin(edit rng))
+    }
+
+    if has_avoids { given.avoids = random_ranges(edit rng, percent_avoided) }
+    if has_emoji_fonts { given.is_emoji = rng.below(3) == 0 }
+  }
+
+  designed
 }

@@ -4,7 +4,7 @@ import sim
 import ./model
 import ./samples {
   Symbol, app_index, font, random_fonts, random_language, random_title, shown, title_of,
-  with_random_avoids, with_random_policy,
+  with_random_policy,
 }
 
 fn in_app_fonts(title: Str) -> Text { shown(app_index(), title) }
@@ -89,7 +89,7 @@ test "a split's memory goes by its letters, however long they are" (seed: u64) {
     <= 1000 + for_each_letter * model.letters(title).size
 }
 
-fn expect_same_as_model(fonts: [Font], index: Index, title: Str, language: Str = "") {
+fn expect_same_as_model(fonts: [Font], index: Index, title: Str, language: Str) {
   runs = index.split(title, language)
   var joined = "", letters = List<Text>(), chosen = List<FontId?>()
   for at, run in runs {
@@ -105,31 +105,25 @@ fn expect_same_as_model(fonts: [Font], index: Index, title: Str, language: Str =
   expect chosen == model.letter_fonts(fonts, title, language)
 }
 
+fn expect_random_titles_as_in_model(fonts: [Font], edit rng: random.Rng) {
+  index = Index(fonts)
+  for _ in 0..50 {
+    expect_same_as_model(fonts, index, random_title(edit rng), random_language(edit rng))
+  }
+}
+
+// Only fonts with no policy take the shortcut, so they get a test's worth of inputs to themselves.
 test "random titles in random fonts are split as the model splits them" (seed: u64) {
   var rng = random.new(seed)
   fonts = random_fonts(edit rng)
-  index = Index(fonts)
-  for _ in 0..40 { expect_same_as_model(fonts, index, random_title(edit rng)) }
+  expect_random_titles_as_in_model(fonts, edit rng)
 }
 
 test "with a random policy, titles are split as the model splits them" (seed: u64) {
   var rng = random.new(seed)
   plain = random_fonts(edit rng)
   fonts = with_random_policy(plain, edit rng)
-  index = Index(fonts)
-  for _ in 0..40 {
-    expect_same_as_model(fonts, index, random_title(edit rng), random_language(edit rng))
-  }
-}
-
-test "with random ranges to avoid, titles are split as the model splits them" (seed: u64) {
-  var rng = random.new(seed)
-  plain = random_fonts(edit rng)
-  fonts = with_random_avoids(plain, edit rng)
-  index = Index(fonts)
-  for _ in 0..40 {
-    expect_same_as_model(fonts, index, random_title(edit rng), random_language(edit rng))
-  }
+  expect_random_titles_as_in_model(fonts, edit rng)
 }
 
 // The model's time grows with the square of both of these sizes.
