@@ -36,6 +36,26 @@ pub fn shown(index: Index, title: Str, language: Str = "") -> Text {
     .join(" ")
 }
 
+// This is the Latin pin that designers are advised to use.
+pub const latin = "41-5a 61-7a c0-2ff 1e00-1eff"
+
+// An app's fonts, once its designers have pinned each script and named their emoji font.
+pub fn designed_fonts() -> List<Font> {
+  [
+    pinned(font("Brand", "20-7e a0-17f"), latin),
+    font("Sans", "20-7e a0-24f 300-36f 2764 1f600"),
+    pinned(font("SC", "20-7e 4e00-9fa5"), "4e00-9fff", "zh"),
+    pinned(font("TC", "20-7e 4e00-9fa5"), "4e00-9fff", "zh-Hant"),
+    pinned(font("JP", "20-7e 3040-30ff 4e00-9fa5"), "4e00-9fff", "ja"),
+    emoji_font("Emoji", "20 30-39 20e3 2764 1f389"),
+    pinned(optional_font("Thai", "20-7e e01-e5b"), "20-7e e01-e5b", "th"),
+  ]
+}
+
+pub fn as_designed(title: Str, language: Str = "") -> Text {
+  shown(Index(designed_fonts()), title, language)
+}
+
 // Generated fonts and titles use few characters, so that they overlap in many ways.
 pub table Symbol     | char: Char {
   a                  | 'a'

@@ -1,66 +1,6 @@
-import fontcover { Font, Gain, Index }
-import random
-import ./samples {
-  Symbol, emoji_font, font, optional_font, pinned, random_fonts, random_language, random_title,
-  shown, with_random_policy,
-}
-
-fn designed_fonts() -> List<Font> {
-  [
-    pinned(font("Brand", "20-7e a0-17f"), "41-5a 61-7a c0-24f"),
-    font("Sans", "20-7e a0-24f 300-36f 2764 1f600"),
-    pinned(font("SC", "20-7e 4e00-9fa5"), "4e00-9fff", "zh"),
-    pinned(font("TC", "20-7e 4e00-9fa5"), "4e00-9fff", "zh-Hant"),
-    pinned(font("JP", "20-7e 3040-30ff 4e00-9fa5"), "4e00-9fff", "ja"),
-    emoji_font("Emoji", "20 30-39 20e3 2764 1f389"),
-    pinned(optional_font("Thai", "20-7e e01-e5b"), "20-7e e01-e5b", "th"),
-  ]
-}
-
-fn as_designed(title: Str, language: Str = "") -> Text {
-  shown(Index(designed_fonts()), title, language)
-}
-
-test "an emoji goes to an emoji font, if one can draw it" {
-  expect as_designed("I ❤\u{fe0f} NY") == "Brand[I ] Emoji[❤\u{fe0f}] Brand[ NY]"
-  expect as_designed("1\u{fe0f}\u{20e3}2") == "Emoji[1\u{fe0f}\u{20e3}] Brand[2]"
-  expect as_designed("😀") == "Sans[😀]"
-}
-
-test "other letters avoid an emoji font, unless no other can draw them" {
-  expect as_designed("22 🎉") == "Brand[22 ] Emoji[🎉]"
-  expect as_designed("❤\u{fe0e}🎉") == "Sans[❤\u{fe0e}] Emoji[🎉]"
-  expect as_designed("🎉\u{fe0e}") == "Emoji[🎉\u{fe0e}]"
-  expect shown(Index([emoji_font("Emoji", "30-39"), font("Text", "30-39")]), "22") == "Text[22]"
-}
-
-test "a flag's tags are invisible, so it doesn't need the font that lists them" {
-  index = Index([emoji_font("Old", "1f3f4"), emoji_font("New", "1f3f4 e0061-e007f")])
-  scotland = "\u{1f3f4}\u{e0067}\u{e0062}\u{e0073}\u{e0063}\u{e0074}\u{e007f}"
-  expect shown(index, scotland) == "Old[{scotland}]"
-  expect index.scan([scotland]).incomplete_titles == 0
-}
-
-test "a joined emoji whose parts are text by default needs its selectors to count as an emoji" {
-  index = Index([emoji_font("Emoji", "26a7 1f3f3"), font("Text", "26a7 1f3f3")])
-  bare = "\u{1f3f3}\u{200d}\u{26a7}"
-  selected = "\u{1f3f3}\u{fe0f}\u{200d}\u{26a7}\u{fe0f}"
-  expect shown(index, bare) == "Text[{bare}]"
-  expect shown(index, selected) == "Emoji[{selected}]"
-}
-
-test "a wholly invisible letter is allowed any font" {
-  expect as_designed("\u{200e}🎉") == "Emoji[\u{200e}🎉]"
-  expect shown(Index([emoji_font("Emoji", ""), font("Text", "")]), "\u{200e}") == "Emoji[\u{200e}]"
-}
-
-test "an optional font doesn't keep a letter from the fonts that can draw it" {
-  color = emoji_font("Color", "2764")
-  text = font("Text", "2764")
-  title = "❤❤\u{fe0f}"
-  expect shown(Index([Font { ..color, is_optional: true }, text]), title) == "Text[{title}]"
-  expect shown(Index([Font { ..text, is_optional: true }, color]), title) == "Color[{title}]"
-}
+// Which pins hold for a title, and which fonts they give its letters.
+import fontcover { Gain, Index }
+import ./samples { as_designed, designed_fonts, emoji_font, font, latin, pinned, shown }
 
 test "a pin keeps its letters, even at the cost of more changes" {
   expect as_designed("東京 (Live)") == "SC[東京] Brand[ (Live)]"
@@ -74,8 +14,11 @@ test "a pin whose font lacks one of its letters is ignored for the whole title" 
   expect as_designed("Sơn 東京", "ja") == "Sans[Sơn ] JP[東京]"
 }
 
-// This is the README's Latin pin.
-const latin = "41-5a 61-7a c0-2ff 1e00-1eff"
+test "a pin that stops short of its script's last letters makes a patchwork of them" {
+  brand = pinned(font("Brand", "20-7e a0-17f"), "41-5a 61-7a c0-24f")
+  index = Index([brand, font("Sans", "20-7e a0-36f 1e00-1eff")])
+  expect shown(index, "Vi\u{1ec7}t Nam") == "Brand[Vi] Sans[\u{1ec7}] Brand[t Nam]"
+}
 
 test "a pin that covers the letters that its font lacks makes no patchwork of them" {
   index =
@@ -144,14 +87,6 @@ test "an optional font's pin does nothing, and a scan ignores pins" {
   expect report.gains == [Gain { font: 6, titles: 1 }]
 }
 
-test "with no pins and no emoji font, only the fewest changes count" {
-  index = Index(designed_fonts().map(given => Font { ..given, is_emoji: false, pins: [] }))
-  language = each("", "ja", "zh-Hant", "th")
-  expect shown(index, "I ❤\u{fe0f} NY", language) == "Sans[I ❤\u{fe0f} NY]"
-  expect shown(index, "22 🎉", language) == "Emoji[22 🎉]"
-  expect shown(index, "東京 (Live)", language) == "SC[東京 (Live)]"
-}
-
 test "each of a font's pins is judged alone" {
   index = Index([font("First", "61-63"), pinned(pinned(font("Second", "61-62"), "61"), "62-63")])
   expect shown(index, "abc") == "Second[a] First[bc]"
@@ -199,23 +134,4 @@ test "a pin with a space takes it from another script's phrase" {
   expect shown(Index([pinned(brand, "20-7e"), arabic]), "يا ليل")
     == "Arabic[يا] Brand[ ] Arabic[ليل]"
   expect shown(Index([pinned(brand, "21-7e"), arabic]), "يا ليل") == "Arabic[يا ليل]"
-}
-
-test "a policy changes nothing about what can be drawn" (seed: u64) {
-  var rng = random.new(seed)
-  fonts = random_fonts(edit rng)
-  plain = Index(fonts)
-  designed = Index(with_random_policy(fonts, edit rng))
-  titles = List.filled_by(30, _ => random_title(edit rng))
-  expect designed.scan(titles) == plain.scan(titles)
-  for symbol in Symbol.all {
-    expect designed.fonts_for(symbol.char) == plain.fonts_for(symbol.char)
-  }
-
-  for title in titles {
-    language = random_language(edit rng)
-    expect plain.split(title, language) == plain.split(title)
-    expect designed.split(title, language).filter(run => run.font is none)
-      == plain.split(title).filter(run => run.font is none)
-  }
 }

@@ -1,7 +1,9 @@
+// Which fonts a letter is kept from, and how that combines with pins and emoji fonts.
 import fontcover { Font, Index }
 import ./samples { avoiding, emoji_font, font, optional_font, pinned, shown }
 
-fn designed_fonts() -> List<Font> {
+// The last three fonts each avoid some letters that they draw badly.
+fn avoiding_fonts() -> List<Font> {
   [
     font("Brand", "20-7e a0-17f 2018-201d"),
     font("Sans", "20-7e a0-24f 300-36f 370-4ff 2122"),
@@ -12,24 +14,24 @@ fn designed_fonts() -> List<Font> {
   ]
 }
 
-fn as_designed(title: Str, language: Str = "") -> Text {
-  shown(Index(designed_fonts()), title, language)
+fn in_avoiding_fonts(title: Str, language: Str = "") -> Text {
+  shown(Index(avoiding_fonts()), title, language)
 }
 
 test "an avoided letter goes to another font, even at the cost of more changes" {
-  expect as_designed("Кино の歌") == "Sans[Кино ] JP[の歌]"
-  expect as_designed("の歌 (Live)") == "JP[の歌 (Live)]"
-  expect as_designed("东京 \u{2019}99") == "SC[东京] Brand[ \u{2019}99]"
+  expect in_avoiding_fonts("Кино の歌") == "Sans[Кино ] JP[の歌]"
+  expect in_avoiding_fonts("の歌 (Live)") == "JP[の歌 (Live)]"
+  expect in_avoiding_fonts("东京 \u{2019}99") == "SC[东京] Brand[ \u{2019}99]"
 }
 
 test "the fewest changes choose among the fonts that are left" {
-  expect as_designed("К\u{51a} の歌") == "Serif[К\u{51a} ] JP[の歌]"
+  expect in_avoiding_fonts("К\u{51a} の歌") == "Serif[К\u{51a} ] JP[の歌]"
 }
 
 test "a pin that holds gives its font a letter that the font avoids" {
   title = "\u{201c}东京\u{201d}"
-  expect as_designed(title) == "Brand[\u{201c}] SC[东京] Brand[\u{201d}]"
-  expect as_designed(title, "zh-Hans") == "SC[{title}]"
+  expect in_avoiding_fonts(title) == "Brand[\u{201c}] SC[东京] Brand[\u{201d}]"
+  expect in_avoiding_fonts(title, "zh-Hans") == "SC[{title}]"
 }
 
 test "a pin that doesn't hold leaves its font avoiding the letter" {
@@ -39,7 +41,7 @@ test "a pin that doesn't hold leaves its font avoiding the letter" {
 }
 
 test "the rule for emoji fonts chooses among the fonts that are left" {
-  expect as_designed("Hit\u{2122}\u{fe0f} 🎉") == "Sans[Hit\u{2122}\u{fe0f} ] Emoji[🎉]"
+  expect in_avoiding_fonts("Hit\u{2122}\u{fe0f} 🎉") == "Sans[Hit\u{2122}\u{fe0f} ] Emoji[🎉]"
 
   digits = emoji_font("Emoji", "30-39")
   expect shown(Index([avoiding(font("Text", "30-39"), "32"), digits]), "12") == "Text[1] Emoji[2]"
@@ -50,10 +52,10 @@ test "the rule for emoji fonts chooses among the fonts that are left" {
 }
 
 test "a font avoids a letter by its first character alone, unless it's wholly invisible" {
-  expect as_designed("и\u{301}の") == "Sans[и\u{301}] JP[の]"
-  expect as_designed("e\u{301}の") == "JP[e\u{301}の]"
-  expect as_designed("\u{200e}の") == "JP[\u{200e}の]"
-  expect as_designed("\u{200e}\u{301}の") == "Sans[\u{200e}\u{301}] JP[の]"
+  expect in_avoiding_fonts("и\u{301}の") == "Sans[и\u{301}] JP[の]"
+  expect in_avoiding_fonts("e\u{301}の") == "JP[e\u{301}の]"
+  expect in_avoiding_fonts("\u{200e}の") == "JP[\u{200e}の]"
+  expect in_avoiding_fonts("\u{200e}\u{301}の") == "Sans[\u{200e}\u{301}] JP[の]"
 }
 
 test "a letter that all of its fonts avoid is still drawn" {
@@ -73,12 +75,12 @@ test "a letter isn't given up to an optional font, or to one that lacks its mark
 }
 
 test "a character's fonts include those that avoid it" {
-  index = Index(designed_fonts())
+  index = Index(avoiding_fonts())
   expect index.fonts_for('\u{41a}').map(id => index.names[id]) == ["Sans", "Serif", "JP"]
 }
 
 test "with nothing avoided, the same fonts keep those letters" {
-  index = Index(designed_fonts().map(given => Font { ..given, avoids: [] }))
+  index = Index(avoiding_fonts().map(given => Font { ..given, avoids: [] }))
   expect shown(index, "Кино の歌") == "JP[Кино の歌]"
   expect shown(index, "东京 \u{2019}99") == "SC[东京 \u{2019}99]"
   expect shown(index, "Hit\u{2122}\u{fe0f} 🎉")
