@@ -1,5 +1,5 @@
+// The list of a character's fonts, and the size of an index.
 import fontcover { Font, Footprint, Index, Pin, Range }
-import ./model
 import ./samples { app_index, font, optional_font }
 
 test "a character's fonts are listed in order of preference" {
@@ -8,21 +8,6 @@ test "a character's fonts are listed in order of preference" {
     == ["Brand", "Sans", "Japanese", "Korean"]
   expect index.fonts_for('Ж') == [1]
   expect index.fonts_for('ሀ').is_empty()
-}
-
-test "every font can draw an invisible character" {
-  expect app_index().fonts_for(each('\u{200d}', '\u{200f}', '\u{fe0f}', '\u{e0100}')).size == 7
-}
-
-test "a font is credited with a character that it lacks just if a renderer would hide it" {
-  index = Index([font("Empty", "")])
-  var wrong = List<Text>()
-  for code in 0..=0x10_ffff {
-    char = Char.of(u32(code)) else continue
-    if index.fonts_for(char).has(0) != model.needs_no_glyph(char) { wrong.push(code.hex(4)) }
-  }
-
-  expect wrong == []
 }
 
 test "an index may have no fonts" (char: Char) { expect Index([]).fonts_for(char).is_empty() }

@@ -36,6 +36,8 @@ pub fn shown(index: Index, title: Str, language: Str = "") -> Text {
     .join(" ")
 }
 
+pub fn in_app_fonts(title: Str) -> Text { shown(app_index(), title) }
+
 // This is the Latin pin that designers are advised to use.
 pub const latin = "41-5a 61-7a c0-2ff 1e00-1eff"
 

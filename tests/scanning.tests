@@ -1,3 +1,4 @@
+// What a scan reports, and that it agrees with the model.
 import fontcover { Font, Gain, Index, Missing, Scanner }
 import random
 import ./model

@@ -1,13 +1,12 @@
+// Which fonts a split chooses, how much memory it takes, and that it agrees with the model.
 import fontcover { Font, FontId, Index }
 import random
 import sim
 import ./model
 import ./samples {
-  Symbol, app_index, font, random_fonts, random_language, random_title, shown, title_of,
+  Symbol, font, in_app_fonts, random_fonts, random_language, random_title, title_of,
   with_random_policy,
 }
-
-fn in_app_fonts(title: Str) -> Text { shown(app_index(), title) }
 
 test "a title that one font can draw gets the best such font" {
   expect in_app_fonts("Déjà Vu") == "Brand[Déjà Vu]"
@@ -22,49 +21,12 @@ test "a shared character goes to the more preferred of its neighbors" {
   expect in_app_fonts("東京 to Москва") == "Japanese[東京] Sans[ to Москва]"
 }
 
-test "a letter goes where its marks can follow" {
-  expect in_app_fonts("東e\u{301}") == "Japanese[東] Sans[e\u{301}]"
-  expect in_app_fonts("No. 1\u{fe0f}\u{20e3}") == "Brand[No. ] Emoji[1\u{fe0f}\u{20e3}]"
-  expect in_app_fonts("👩\u{200d}🎤") == "Emoji[👩\u{200d}🎤]"
-}
-
-test "a letter and a mark that share no font are undrawable together" {
-  expect in_app_fonts("a東\u{301}b") == "Brand[a] ?[東\u{301}] Brand[b]"
-}
-
-test "an invisible character doesn't part a letter from its mark" {
-  index = Index([font("Brand", "20-7e 2605"), font("Sans", "20-7e 301")])
-  between = each('\u{200e}', '\u{ad}', '\u{2060}')
-  expect shown(index, "★e{between}\u{301}") == "Brand[★] Sans[e{between}\u{301}]"
-  expect shown(index, "★{between}\u{301}") == "?[★{between}\u{301}]"
-  expect index.scan(["★{between}\u{301}"]).incomplete_titles == 1
-}
-
 test "an optional font isn't drawn with, and the gap doesn't cause a change" {
   expect in_app_fonts("Hi 사랑 Мир") == "Sans[Hi ] ?[사랑] Sans[ Мир]"
 }
 
 test "an invisible character doesn't cause a change" {
   expect in_app_fonts("\u{200f}حبيبي\u{200f}") == "Arabic[\u{200f}حبيبي\u{200f}]"
-}
-
-test "a Hangul filler needs a font that has it" {
-  latin = font("Latin", "20-7e")
-  title = "a\u{3164}b"
-  expect shown(Index([latin, font("Korean", "20-7e 3131-318e")]), title) == "Korean[{title}]"
-  expect shown(Index([latin]), title) == "Latin[a] ?[\u{3164}] Latin[b]"
-  expect Index([latin]).scan([title]).missing_chars.map(missing => missing.what) == ['\u{3164}']
-}
-
-test "a tab or a line break needs a font that has it" {
-  index = Index([font("Brand", "20-7e")])
-  title = "a\tb\r\n"
-  expect shown(index, title) == "Brand[a] ?[\t] Brand[b] ?[\r\n]"
-  expect index.scan([title]).missing_chars.map(missing => missing.what) == ['\t', '\n', '\r']
-}
-
-test "a composed letter doesn't stand in for its parts" {
-  expect shown(Index([font("Latin", "20-7e e9")]), "ée\u{301}") == "Latin[é] ?[e\u{301}]"
 }
 
 test "one letter with many marks takes little memory" {

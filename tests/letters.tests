@@ -1,5 +1,24 @@
+// What stays together as one letter: its marks, its invisible characters and its skin tone.
 import fontcover { Index }
-import ./samples { emoji_font, font, shown }
+import ./samples { emoji_font, font, in_app_fonts, shown }
+
+test "a letter goes where its marks can follow" {
+  expect in_app_fonts("東e\u{301}") == "Japanese[東] Sans[e\u{301}]"
+  expect in_app_fonts("No. 1\u{fe0f}\u{20e3}") == "Brand[No. ] Emoji[1\u{fe0f}\u{20e3}]"
+  expect in_app_fonts("👩\u{200d}🎤") == "Emoji[👩\u{200d}🎤]"
+}
+
+test "a letter and a mark that share no font are undrawable together" {
+  expect in_app_fonts("a東\u{301}b") == "Brand[a] ?[東\u{301}] Brand[b]"
+}
+
+test "an invisible character doesn't part a letter from its mark" {
+  index = Index([font("Brand", "20-7e 2605"), font("Sans", "20-7e 301")])
+  between = each('\u{200e}', '\u{ad}', '\u{2060}')
+  expect shown(index, "★e{between}\u{301}") == "Brand[★] Sans[e{between}\u{301}]"
+  expect shown(index, "★{between}\u{301}") == "?[★{between}\u{301}]"
+  expect index.scan(["★{between}\u{301}"]).incomplete_titles == 1
+}
 
 fn in_brand_and_emoji(title: Str) -> Text {
   shown(Index([font("Brand", "20-7e"), emoji_font("Emoji", "1f3a4 1f3fb-1f3ff 1f469 270c")]), title)

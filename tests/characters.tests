@@ -1,8 +1,44 @@
+// Which characters a font has, where that isn't plain from its ranges.
 import fontcover { Font, Gain, Index, Range }
 import ./model
-import ./samples { avoiding, font, optional_font, pinned, shown }
+import ./samples { app_index, avoiding, font, optional_font, pinned, shown }
 
-// It lists both vowels, but lacks U+0E4D and U+0ECD, which are their first parts.
+test "every font can draw an invisible character" {
+  expect app_index().fonts_for(each('\u{200d}', '\u{200f}', '\u{fe0f}', '\u{e0100}')).size == 7
+}
+
+test "a font is credited with a character that it lacks just if a renderer would hide it" {
+  index = Index([font("Empty", "")])
+  var wrong = List<Text>()
+  for code in 0..=0x10_ffff {
+    char = Char.of(u32(code)) else continue
+    if index.fonts_for(char).has(0) != model.needs_no_glyph(char) { wrong.push(code.hex(4)) }
+  }
+
+  expect wrong == []
+}
+
+test "a Hangul filler needs a font that has it" {
+  latin = font("Latin", "20-7e")
+  title = "a\u{3164}b"
+  expect shown(Index([latin, font("Korean", "20-7e 3131-318e")]), title) == "Korean[{title}]"
+  expect shown(Index([latin]), title) == "Latin[a] ?[\u{3164}] Latin[b]"
+  expect Index([latin]).scan([title]).missing_chars.map(missing => missing.what) == ['\u{3164}']
+}
+
+test "a tab or a line break needs a font that has it" {
+  index = Index([font("Brand", "20-7e")])
+  title = "a\tb\r\n"
+  expect shown(index, title) == "Brand[a] ?[\t] Brand[b] ?[\r\n]"
+  expect index.scan([title]).missing_chars.map(missing => missing.what) == ['\t', '\n', '\r']
+}
+
+test "a composed letter doesn't stand in for its parts" {
+  expect shown(Index([font("Latin", "20-7e e9")]), "ée\u{301}") == "Latin[é] ?[e\u{301}]"
+}
+
+// It lists both the Thai and the Lao "am", but lacks U+0E4D and U+0ECD, which are their first
+// parts.
 fn trimmed() -> Font { font("Brand", "20-7e e01-e3a e40-e4c e81-ec4") }
 
 fn with_whole_fonts(first: Font) -> Index {
@@ -53,7 +89,7 @@ test "an am can be pinned or avoided without its parts" {
   expect shown(Index([avoiding(first, "e33"), second]), "\u{e33}") == "Second[\u{e33}]"
 }
 
-test "whichever of the vowels and their parts a font lacks, it has just what the model says" {
+test "whichever am or part of one a font lacks, it has just what the model says" {
   // These are all of Thai and Lao, apart from the holes.
   var ranges = List<Range>(), first = 0xe00
   for hole in [0xe32, 0xe33, 0xe4d, 0xeb2, 0xeb3, 0xecd] {
