@@ -1,14 +1,6 @@
 // Keeps two fonts from drawing their full-width letters. README.md shows this example.
 import fontcover { Font, Index, Pin, Range }
-
-fn show(index: Index, title: Str, language: Str = "") {
-  runs = index.split(title, language).map(run => {
-    name: Str = if run.font is some(font) { index.names[font] } else { "undrawable" }
-    "{name}[{run.text}]"
-  })
-
-  Console.print(runs.join(" "))
-}
+import ./runs { show }
 
 fn main() {
   quotes = Range.parse_all("2018-201d")

@@ -1,14 +1,6 @@
 // Gives each kind of Chinese its own font. README.md shows this example.
 import fontcover { Font, Index, Pin, Range }
-
-fn show(index: Index, title: Str, language: Str = "") {
-  runs = index.split(title, language).map(run => {
-    name: Str = if run.font is some(font) { index.names[font] } else { "undrawable" }
-    "{name}[{run.text}]"
-  })
-
-  Console.print(runs.join(" "))
-}
+import ./runs { show }
 
 fn app_fonts() -> List<Font> {
   han = Range.parse_all("4e00-9fff")

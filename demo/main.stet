@@ -1,5 +1,6 @@
 // Splits some song titles into runs, and then asks which font the app should add next.
 import fontcover { Font, Index, Range, Report }
+import ./runs { show }
 
 const catalog: List<Text> = [
   "Déjà Vu",
@@ -24,18 +25,6 @@ fn app_fonts() -> List<Font> {
   ]
 }
 
-fn print_runs(index: Index, title: Str) {
-  runs = index.split(title).map(run => {
-    if run.font is some(font) {
-      "{index.names[font]}[{run.text}]"
-    } else {
-      "UNDRAWABLE[{run.text}]"
-    }
-  })
-
-  Console.print(runs.join(" "))
-}
-
 fn print_report(index: Index, report: Report) {
   Console.print("\n{report.incomplete_titles} of {report.titles} titles are incomplete.")
   for missing in report.missing_chars {
@@ -53,6 +42,6 @@ fn print_report(index: Index, report: Report) {
 
 fn main() {
   index = Index(app_fonts())
-  for title in catalog { print_runs(index, title) }
+  for title in catalog { show(index, title) }
   print_report(index, index.scan(catalog))
 }

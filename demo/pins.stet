@@ -1,14 +1,6 @@
 // Pins letters to fonts, by language, and names an emoji font. README.md shows this example.
 import fontcover { Font, Index, Pin, Range }
-
-fn show(index: Index, title: Str, language: Str = "") {
-  runs = index.split(title, language).map(run => {
-    name: Str = if run.font is some(font) { index.names[font] } else { "undrawable" }
-    "{name}[{run.text}]"
-  })
-
-  Console.print(runs.join(" "))
-}
+import ./runs { show }
 
 fn app_fonts() -> List<Font> {
   // This has the Latin letters that Brand lacks too, and leaves out the space.

@@ -1,14 +1,6 @@
 // Keeps a tie from changing the font inside a word. README.md shows this example.
 import fontcover { Font, Index, Pin, Range }
-
-fn show(index: Index, title: Str, language: Str = "") {
-  runs = index.split(title, language).map(run => {
-    name: Str = if run.font is some(font) { index.names[font] } else { "undrawable" }
-    "{name}[{run.text}]"
-  })
-
-  Console.print(runs.join(" "))
-}
+import ./runs { show }
 
 fn latin_fonts() -> List<Font> {
   script = Pin { ranges: Range.parse_all("41-5a 61-7a c0-2ff 1e00-1eff") }
