@@ -59,19 +59,19 @@ fn Policy.bytes(self) -> Int {
     + (@avoiding?.footprint().bytes else 0)
 }
 
-// Takes the fonts that can draw `cluster`, and keeps those that it's allowed. `held` is the set
+// Takes the fonts that can draw `letter`, and keeps those that it's allowed. `held` is the set
 // of pins that hold for its title.
-fn Policy.keep_allowed(self, edit options: [u64], cluster: Str, held: [u64]) {
+fn Policy.keep_allowed(self, edit options: [u64], letter: Str, held: [u64]) {
   proved require options.size == @emoji_fonts.size == @text_fonts.size
   proved require held.size == @pins.coverage.width and @pins.fit(options.size)
   proved require if @avoiding is some(avoiding) { avoiding.width == options.size }
   claim never panics
   claim terminates
-  claim @keeps(options, old options, cluster, held)
+  claim @keeps(options, old options, letter, held)
 
   // A pin can hold even though it covers an undrawable letter, and mustn't give that one a font.
   if font_sets.is_empty(options) { return }
-  match letter_kinds.kind_of(cluster) {
+  match letter_kinds.kind_of(letter) {
     :invisible => {}
     :emoji(first) => {
       @drop_avoiding(edit options, first)

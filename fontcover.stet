@@ -20,7 +20,7 @@ part scanning
 part splitting
 
 import ./core/am_vowels
-import ./core/clusters
+import ./core/letters
 import ./core/coverage { Coverage }
 import ./core/font_sets { Width, holds }
 import ./core/invisibles

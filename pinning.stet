@@ -111,26 +111,26 @@ fn Pins.holding(self, index: Index, title: Str, ends: [Size], language: Str) -> 
   held
 }
 
-// Removes from `held` each pin that covers `cluster`, if some font can draw that and the pin's
+// Removes from `held` each pin that covers `letter`, if some font can draw that and the pin's
 // can't. `having` is room for a set of fonts, to save allocating one for each letter.
-fn Pins.drop_stopped(self, edit held: [u64], index: Index, cluster: Str, edit having: [u64]) {
+fn Pins.drop_stopped(self, edit held: [u64], index: Index, letter: Str, edit having: [u64]) {
   proved require are_from(@entries, index.fonts)
   proved require held.size == @coverage.width and having.size == index.coverage.width
   claim never panics
   claim terminates
   claim every number, entry in @entries {
     holds(held, number)
-      == (holds(old held, number) and not entry.pin.is_stopped_by(index.fonts, entry.font, cluster))
+      == (holds(old held, number) and not entry.pin.is_stopped_by(index.fonts, entry.font, letter))
   }
 
-  :plain(first) = letter_kinds.kind_of(cluster) else return
+  :plain(first) = letter_kinds.kind_of(letter) else return
   covering = @coverage.fonts_for(first)
-  prove every number, entry in @entries { holds(covering, number) == entry.pin.covers(cluster) }
-  if not font_sets.overlap(held, covering) or not index.can_draw_with(edit having, cluster) {
+  prove every number, entry in @entries { holds(covering, number) == entry.pin.covers(letter) }
+  if not font_sets.overlap(held, covering) or not index.can_draw_with(edit having, letter) {
     return
   }
 
-  proof index_agrees(index, cluster)
+  proof index_agrees(index, letter)
 
   var from: Size = 0
   while font_sets.next_shared(held, covering, from) is some(number) {

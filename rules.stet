@@ -34,7 +34,7 @@ pub spec fn is_drawable(fonts: [Font], text: [u8]) -> Bool {
 
 // The byte offset at which each letter begins, and then the title's size. Here a letter always
 // includes its marks.
-pub spec fn cuts(title: Str) -> [Int] { clusters.cuts(title) }
+pub spec fn cuts(title: Str) -> [Int] { letters.cuts(title) }
 
 pub spec fn letter_count(title: Str) -> Int { cuts(title).size - 1 }
 

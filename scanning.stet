@@ -80,7 +80,7 @@ pub fn Scanner.new(index: Index) -> Scanner {
     completed_by: List.filled(index.names.size, 0),
     checker: Checker {
       gaps: Gaps { chars: Tally<Char>.new(), combinations: Tally<Text>.new() },
-      cluster_fonts: font_sets.empty(index.coverage.width),
+      letter_fonts: font_sets.empty(index.coverage.width),
       completing_fonts: font_sets.empty(index.coverage.width),
     },
   }
@@ -133,17 +133,17 @@ fn count_each(edit counts: [Int], fonts: [u64]) {
   }
 }
 
-// Goes through the clusters of the titles that no one font can draw, and tallies what's missing.
+// Goes through the letters of the titles that no one font can draw, and tallies what's missing.
 type Checker {
   gaps: Gaps,
 
   // These two sets are kept from one title to the next, to save allocating them.
-  cluster_fonts: List<u64>,
+  letter_fonts: List<u64>,
   completing_fonts: List<u64>,
 }
 
 spec fn Checker.fits(self, index: Index) -> Bool {
-  @cluster_fonts.size == @completing_fonts.size == index.coverage.width
+  @letter_fonts.size == @completing_fonts.size == index.coverage.width
 }
 
 // Returns whether the title is complete. If it isn't, this leaves the fonts that would complete it
@@ -158,8 +158,8 @@ fn Checker.check(edit self, index: Index, title: Str, position: Int) -> Bool {
     holds(@completing_fonts, id) == (id < index.fonts.size and completes(index.fonts, id, title))
   }
 
-  // A font completes the title if it can draw the whole of every cluster that's undrawable now.
-  var has_gap = false, cutter = clusters.Cutter(title)
+  // A font completes the title if it can draw the whole of every letter that's undrawable now.
+  var has_gap = false, cutter = letters.Cutter(title)
   font_sets.add_all(edit @completing_fonts)
   spec var done = 0
   while cutter.start < title.size {
@@ -174,14 +174,14 @@ fn Checker.check(edit self, index: Index, title: Str, position: Int) -> Bool {
     decreases title.size - cutter.start
 
     start = cutter.start
-    cluster = title[start..cutter.next_cut()]
+    text = title[start..cutter.next_cut()]
     spec before = @gaps
-    if not index.can_draw_with(edit @cluster_fonts, cluster) {
+    if not index.can_draw_with(edit @letter_fonts, text) {
       has_gap = true
-      font_sets.intersect(edit @completing_fonts, @cluster_fonts)
-      @gaps.note_undrawable(index, cluster, position)
+      font_sets.intersect(edit @completing_fonts, @letter_fonts)
+      @gaps.note_undrawable(index, text, position)
     } else {
-      proof drawable_text_adds_nothing(@gaps, index.fonts, cluster, position)
+      proof drawable_text_adds_nothing(@gaps, index.fonts, text, position)
     }
 
     proof next_letter_is_noted(old @gaps, before, @gaps, index.fonts, title, done, position)
@@ -200,18 +200,18 @@ fn Checker.check(edit self, index: Index, title: Str, position: Int) -> Bool {
   not has_gap
 }
 
-// Returns whether the app can draw `cluster`, and sets `having` to all the fonts that have it.
-inline fn Index.can_draw_with(self, edit having: [u64], cluster: Str) -> Bool {
+// Returns whether the app can draw `letter`, and sets `having` to all the fonts that have it.
+inline fn Index.can_draw_with(self, edit having: [u64], letter: Str) -> Bool {
   proved require having.size == @coverage.width
   claim never panics
-  claim result == is_drawable(@fonts, cluster)
+  claim result == is_drawable(@fonts, letter)
   claim every id: FontId {
-    holds(having, id) == (id < 64 * having.size and @coverage.has_all(id, cluster))
+    holds(having, id) == (id < 64 * having.size and @coverage.has_all(id, letter))
   }
 
   font_sets.add_all(edit having)
-  @coverage.narrow(edit having, cluster)
-  proof index_agrees(self, cluster)
+  @coverage.narrow(edit having, letter)
+  proof index_agrees(self, letter)
   font_sets.overlap(having, @installed)
 }
 
@@ -231,15 +231,15 @@ spec fn Gaps.are_at(self, position: Int) -> Bool {
   0 <= position < Int.max_value() and @chars.is_at(position) and @combinations.is_at(position)
 }
 
-fn Gaps.note_undrawable(edit self, index: Index, cluster: Str, position: Int) {
-  proved require @are_at(position) and not is_drawable(index.fonts, cluster)
+fn Gaps.note_undrawable(edit self, index: Index, letter: Str, position: Int) {
+  proved require @are_at(position) and not is_drawable(index.fonts, letter)
   claim never panics
-  claim @are_at(position) and @add_to(old self, index.fonts, cluster, position)
+  claim @are_at(position) and @add_to(old self, index.fonts, letter, position)
 
   var lacks_a_char = false
   spec var codes: [Int] = []
-  for char in cluster.chars {
-    invariant @are_at(position) and codes + utf8_chars(_rest) == utf8_chars(cluster)
+  for char in letter.chars {
+    invariant @are_at(position) and codes + utf8_chars(_rest) == utf8_chars(letter)
     invariant lacks_a_char == any code in codes { is_missing(index.fonts, code) }
     invariant every other: Char {
       @chars.positions(other) == tally.with_title(
@@ -255,7 +255,7 @@ fn Gaps.note_undrawable(edit self, index: Index, cluster: Str, position: Int) {
     @chars.note(char, position)
   }
 
-  if not lacks_a_char { @combinations.note(cluster, position) }
+  if not lacks_a_char { @combinations.note(letter, position) }
 }
 
 // Returns whether any of the app's fonts has `char`.

@@ -26,7 +26,7 @@ pub fn Index.split(self, title: Str, language: Str = "") -> List<Run> {
   claim result.any(run => run.font is none) == not is_complete(@fonts, title)
 
   // The shortcut never changes the answer.
-  claim if @split_by_cluster(title, language) returns long_way { result == long_way }
+  claim if @split_by_letter(title, language) returns long_way { result == long_way }
 
   // No run gets a font that would show a box for a missing glyph, or goes without if one would do.
   claim every run in result {
@@ -38,11 +38,9 @@ pub fn Index.split(self, title: Str, language: Str = "") -> List<Run> {
   }
 
   // Nobody sees an accent that has come off its letter.
-  claim every run in result {
-    run.start == 0 or not clusters.is_mark_next(title, run.start)
-  }
+  claim every run in result { run.start == 0 or not letters.is_mark_next(title, run.start) }
 
-  runs = @split_in_one_font(title, language) else @split_by_cluster(title, language)
+  runs = @split_in_one_font(title, language) else @split_by_letter(title, language)
   proof gaps_are_undrawable_letters(runs, @fonts, title, language)
   prove every other: List<Run> {
     if is_best_split_in(other, @fonts, title, language) { runs == other }
@@ -63,7 +61,7 @@ pub fn Index.split(self, title: Str, language: Str = "") -> List<Run> {
   runs
 }
 
-// Most titles fit one font, and then it doesn't matter where their clusters are, unless
+// Most titles fit one font, and then it doesn't matter where their letters are, unless
 // there's a policy that may not allow one of them that font.
 inline fn Index.split_in_one_font(self, title: Str, language: Str) -> List<Run>? {
   from title
@@ -80,7 +78,7 @@ inline fn Index.split_in_one_font(self, title: Str, language: Str) -> List<Run>?
   runs
 }
 
-fn Index.split_by_cluster(self, title: Str, language: Str) -> List<Run> {
+fn Index.split_by_letter(self, title: Str, language: Str) -> List<Run> {
   from title
   claim never panics
   claim terminates
@@ -105,11 +103,11 @@ fn Index.split_by_cluster(self, title: Str, language: Str) -> List<Run> {
     }
 
     known = options.size
-    cluster = title[start..end]
-    @push_options(edit options, cluster)
+    text = title[start..end]
+    @push_options(edit options, text)
     spec able = options[known..]
     if @policy is some(policy) {
-      policy.keep_allowed(edit options[known..], cluster, held)
+      policy.keep_allowed(edit options[known..], text, held)
       proof kept_fonts_are_allowed(
         policy,
         @fonts,
@@ -122,7 +120,7 @@ fn Index.split_by_cluster(self, title: Str, language: Str) -> List<Run> {
       )
     } else {
       // The fonts that can draw the letter are already the ones that it's allowed.
-      proof no_policy_allows_all(@fonts, title, language, cluster)
+      proof no_policy_allows_all(@fonts, title, language, text)
     }
 
     spec sets = sets + [options[known..]]
@@ -130,10 +128,10 @@ fn Index.split_by_cluster(self, title: Str, language: Str) -> List<Run> {
   }
 
   proof font_sets.joined_sets(sets, width)
-  spec pieces = planner.Pieces.of(options, width)
-  prove pieces.count == letter_count(title)
+  spec planned = planner.Letters.of(options, width)
+  prove planned.count == letter_count(title)
   plan = planner.choose_fonts(options, width)
-  proof best_for_pieces_is_best(pieces, @fonts, title, language, plan)
+  proof best_for_options_is_best(planned, @fonts, title, language, plan)
   join_runs(title, ends, plan)
 }
 
@@ -142,7 +140,7 @@ fn letter_ends(title: Str) -> List<Size> {
   claim terminates
   claim are_ends(result, title)
 
-  var ends = List<Size>(), cutter = clusters.Cutter(title)
+  var ends = List<Size>(), cutter = letters.Cutter(title)
   while cutter.start < title.size {
     invariant ends.size <= letter_count(title) and cutter.start == cuts(title)[ends.size]
     decreases title.size - cutter.start
@@ -172,15 +170,15 @@ spec fn are_allowed(set: [u64], fonts: [Font], title: Str, language: Str, text: 
   }) and is_drawable(fonts, text) == any id: FontId { holds(set, id) }
 }
 
-inline fn Index.push_options(self, edit options: List<u64>, cluster: Str) {
+inline fn Index.push_options(self, edit options: List<u64>, letter: Str) {
   claim never panics
   claim options.size == old options.size + @coverage.width
     and options[..old options.size] == old options
-  claim are_options(options[old options.size..], @fonts, cluster)
+  claim are_options(options[old options.size..], @fonts, letter)
 
   known = options.size
   options.extend(@installed)
-  @coverage.narrow(edit options[known..], cluster)
+  @coverage.narrow(edit options[known..], letter)
 }
 
 // Takes where each letter of the title ends and its font, and joins neighbors that have the same
@@ -194,21 +192,21 @@ fn join_runs(title: Str, ends: [Size], fonts: [FontId?]) -> List<Run> {
 
   var runs = List<Run>(), start = 0
   spec var first = 0  // The first letter that isn't in a run yet.
-  for piece, font in fonts {
-    invariant 0 <= first <= piece and start == cuts(title)[first]
+  for done, font in fonts {
+    invariant 0 <= first <= done and start == cuts(title)[first]
     invariant joined(runs) == title.bytes[..start] and are_runs_of(runs, title, start)
     invariant every at in 0..first { font_at(runs, cuts(title)[at]) == fonts[at] }
-    invariant if piece == fonts.size {
-      first == piece
+    invariant if done == fonts.size {
+      first == done
     } else {
-      (every at in first..piece { fonts[at] == fonts[piece] })
-        and (runs.size == 0 or runs[runs.size - 1].font != fonts[piece])
+      (every at in first..done { fonts[at] == fonts[done] })
+        and (runs.size == 0 or runs[runs.size - 1].font != fonts[done])
     }
 
-    if piece + 1 < fonts.size and fonts[piece + 1] == font { continue }
-    runs.push(Run { text: title[start..ends[piece]], start, font })
-    start = ends[piece]
-    spec first = piece + 1
+    if done + 1 < fonts.size and fonts[done + 1] == font { continue }
+    runs.push(Run { text: title[start..ends[done]], start, font })
+    start = ends[done]
+    spec first = done + 1
   }
 
   runs

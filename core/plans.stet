@@ -1,8 +1,8 @@
-// What makes one plan better than another. A plan gives each piece of a title a font, or none if
+// What makes one plan better than another. A plan gives each letter of a title a font, or none if
 // it's undrawable. These words are only for claims, and share nothing with the planner's code.
 
-// The number of font changes in `plan`, if the font before it is `held`. A piece with no font isn't
-// a change, and the pieces on its two sides count as neighbors.
+// The number of font changes in `plan`, if the font before it is `held`. A letter with no font
+// isn't a change, and the letters on its two sides count as neighbors.
 pub spec fn changes(plan: [Size?], held: Size?) -> Int {
   claim result >= 0
 
@@ -14,7 +14,7 @@ pub spec fn is_change(held: Size?, next: Size?) -> Bool {
   held is not none and next is not none and held != next
 }
 
-// `plan` has the more preferred font at the first piece where the two differ, if there is one.
+// `plan` has the more preferred font at the first letter where the two differ, if there is one.
 pub spec fn wins_tie(plan: [Size?], other: [Size?]) -> Bool {
   if plan.size == 0 or other.size == 0 { return true }
   if plan[0] == other[0] { return wins_tie(plan[1..], other[1..]) }

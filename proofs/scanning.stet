@@ -73,20 +73,20 @@ spec fn Gaps.follow(
     }
 }
 
-// These are `earlier`'s tallies, once `cluster` has been noted.
-spec fn Gaps.add_to(self, earlier: Gaps, fonts: [Font], cluster: [u8], position: Int) -> Bool {
+// These are `earlier`'s tallies, once `letter` has been noted.
+spec fn Gaps.add_to(self, earlier: Gaps, fonts: [Font], letter: [u8], position: Int) -> Bool {
   (every char: Char {
     @chars.positions(char) == tally.with_title(
       earlier.chars.positions(char),
       position,
-      has_missing_char(fonts, cluster, char),
+      has_missing_char(fonts, letter, char),
     )
   })
     and every text: Text {
       @combinations.positions(text) == tally.with_title(
         earlier.combinations.positions(text),
         position,
-        text.bytes == cluster and is_missing_combination(fonts, cluster),
+        text.bytes == letter and is_missing_combination(fonts, letter),
       )
     }
 }

@@ -80,25 +80,26 @@ proof fn one_font_is_best(fonts: [Font], title: Str, language: Str, plan: [FontI
   }
 }
 
-// The planner's pieces are the title's letters, so its best plan is the title's.
-proof fn best_for_pieces_is_best(
-  pieces: planner.Pieces,
+// The planner was given just the fonts that each letter is allowed, so its best plan is the
+// title's.
+proof fn best_for_options_is_best(
+  planned: planner.Letters,
   fonts: [Font],
   title: Str,
   language: Str,
   plan: [FontId?],
 ) {
-  require pieces.count == letter_count(title)
-    and pieces.is_best(plan)
+  require planned.count == letter_count(title)
+    and planned.is_best(plan)
     and fonts.size <= Size.max_items()
-  require every at in 0..pieces.count {
+  require every at in 0..planned.count {
     every id: FontId {
-      pieces.allows(at, id) == is_allowed(fonts, id, title, language, letter(title, at))
+      planned.allows(at, id) == is_allowed(fonts, id, title, language, letter(title, at))
     }
   }
 
-  require every at in 0..pieces.count {
-    pieces.is_undrawable(at) == not is_drawable(fonts, letter(title, at))
+  require every at in 0..planned.count {
+    planned.is_undrawable(at) == not is_drawable(fonts, letter(title, at))
   }
 
   claim is_best_plan_in(fonts, title, plan, language)

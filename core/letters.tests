@@ -1,13 +1,13 @@
 fn cut(text: Str) -> List<Text> {
-  var clusters = List<Text>(), cutter = Cutter(text)
+  var letters = List<Text>(), cutter = Cutter(text)
   while cutter.start < text.size {
     start = cutter.start
     end = cutter.next_cut()
-    clusters.push(text[start..end])
-    expect clusters.join("") == text[..end]
+    letters.push(text[start..end])
+    expect letters.join("") == text[..end]
   }
 
-  clusters
+  letters
 }
 
 test cut {
@@ -30,28 +30,28 @@ test "every mark in Unicode stays with the letter before it" {
   }
 }
 
-test "the clusters join to make the text" (text: Text) {
+test "the letters join to make the text" (text: Text) {
   expect cut(text).join("") == text
   expect not cut(text).has("")
 }
 
 // Goes through the whole text once, where `next_cut` begins again at each grapheme.
 fn cut_in_one_pass(text: Str) -> List<Text> {
-  var clusters = List<Text>()
+  var letters = List<Text>()
   for grapheme in unicode.graphemes(text) {
     first = grapheme.char_list()[0]
     is_mark = unicode.category(first).label.starts_with("M")
-    if (is_mark or invisibles.has(first)) and not clusters.is_empty() {
-      clusters[clusters.size - 1].add(grapheme)
+    if (is_mark or invisibles.has(first)) and not letters.is_empty() {
+      letters[letters.size - 1].add(grapheme)
     } else {
-      clusters.push(grapheme)
+      letters.push(grapheme)
     }
   }
 
-  clusters
+  letters
 }
 
-// There's one of each kind of character that the rules for clusters tell apart.
+// There's one of each kind of character that the rules for letters tell apart.
 const kinds_of_char = "a\r\n\t\u{301}\u{903}\u{102c}\u{600}\u{200d}\u{200e}🎤\u{1f1ef}\u{1100}\u{1161}\u{11a8}가각\u{915}\u{94d}"
 
 test "every text of up to four kinds of character is cut as it is in one pass" {
@@ -66,8 +66,8 @@ test "a skin tone stays with each of Unicode's pictures, and with no other chara
   tones = "\u{1f3fb}\u{1f3fc}\u{1f3fd}\u{1f3fe}\u{1f3ff}".char_list()
   for code in 0..=0x10_ffff {
     char = Char.of(u32(code)) else continue
-    pieces = cut("{char}{tones[code % tones.size]}")
-    expect (pieces.size == 1) == emoji.pictures.has(char)
+    letters = cut("{char}{tones[code % tones.size]}")
+    expect (letters.size == 1) == emoji.pictures.has(char)
   }
 }
 

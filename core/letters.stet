@@ -1,13 +1,13 @@
-// Cuts text into clusters, which are the smallest pieces that may be given a font of their own: a
-// letter with its marks, a Hangul syllable, a flag or a joined emoji.
+// Cuts text into letters, which are the smallest things that may be given a font of their own: a
+// character with its marks, a Hangul syllable, a flag or a joined emoji.
 //
-// A cluster is one of Unicode's graphemes, except that it also keeps any marks that follow. Unicode
+// A letter is one of Unicode's graphemes, except that it also keeps any marks that follow. Unicode
 // lets a few marks begin a grapheme, such as the Burmese vowel sign U+102C, but one that's drawn
 // apart from its letter gets a dotted circle. It keeps the invisible characters that follow too,
 // since a renderer attaches a mark across them.
 //
 // Unicode joins a skin tone to whatever is before it, but hardly any font has both letters and
-// tones. So a tone begins a new cluster, unless the one that it would join already has a picture.
+// tones. So a tone begins a new letter, unless the one that it would join already has a picture.
 
 import unicode
 import ./emoji
@@ -52,7 +52,7 @@ spec fn has_picture(text: Str, start: Int, end: Int) -> Bool {
   any at in start..end { is_picture_at(text, at) }
 }
 
-// Each skin tone in the cluster from `start` to `end` begins it, or comes after a picture in it.
+// Each skin tone in the letter from `start` to `end` begins it, or comes after a picture in it.
 spec fn has_no_stray_tone(text: Str, start: Int, end: Int) -> Bool {
   every at in start + 1..end {
     if is_tone_at(text, at) { has_picture(text, start, at) }
@@ -89,7 +89,7 @@ spec fn marked_end(text: Str, start: Int, limit: Int) -> Int {
   if continues { marked_end(text, end, limit) } else { end }
 }
 
-// Where a cluster that begins at `start` ends.
+// Where a letter that begins at `start` ends.
 spec fn end_of(text: Str, start: Int) -> Int {
   require 0 <= start < text.size <= Size.max_items() and text.is_boundary(start)
   claim start < result <= text.size and text.is_boundary(result) and not is_mark_next(text, result)
@@ -122,7 +122,7 @@ spec fn cuts_from(text: Str, start: Int) -> [Int] {
   if start == text.size { [start] } else { [start] + cuts_from(text, end_of(text, start)) }
 }
 
-// The byte offset at which each cluster begins, and then the text's size.
+// The byte offset at which each letter begins, and then the text's size.
 pub spec fn cuts(text: Str) -> [Int] {
   opaque
 
@@ -143,13 +143,13 @@ pub spec fn cuts(text: Str) -> [Int] {
   if text.size <= Size.max_items() { cuts_from(text, 0) } else { [0, text.size] }
 }
 
-// Goes through a text's clusters in order.
+// Goes through a text's letters in order.
 //
 // Unicode's grapheme can run on through any number of stray tones, so the search for its end stops
 // at the next one. Remembering where that is keeps the time in proportion to the text's length.
 pub type Cutter {
   pub readonly text: Str,
-  pub readonly start: Size = 0,  // Where the next cluster begins.
+  pub readonly start: Size = 0,  // Where the next letter begins.
   tone: Size = 0,                // This is out of date once `start` has reached it.
 }
   claim @start <= @text.size and @text.is_boundary(@start)
@@ -161,7 +161,7 @@ pub fn Cutter.new(text: Str) -> Cutter {
   Cutter { text }
 }
 
-// Passes the next cluster, and returns where it ends.
+// Passes the next letter, and returns where it ends.
 pub inline fn Cutter.next_cut(edit self) -> Size {
   require @start < @text.size
   claim never panics
