@@ -24,12 +24,12 @@ spec fn Policy.is_of(self, fonts: [Font], width: Int) -> Bool {
 }
 
 fn Policy.new(fonts: [Font], width: Width) -> Policy {
-  proved require width == font_sets.width_for(fonts.size)
+  proved require width == bit_sets.width_for(fonts.size)
   claim never panics
   claim terminates
   claim result.is_of(fonts, width)
 
-  var emoji_fonts = font_sets.empty(width), text_fonts = font_sets.empty(width)
+  var emoji_fonts = bit_sets.empty(width), text_fonts = bit_sets.empty(width)
   for id, font in fonts {
     invariant every other, given in fonts {
       holds(emoji_fonts, other) == (other < id and given.is_emoji)
@@ -37,9 +37,9 @@ fn Policy.new(fonts: [Font], width: Width) -> Policy {
     }
 
     if font.is_emoji {
-      font_sets.add(edit emoji_fonts, id)
+      bit_sets.add(edit emoji_fonts, id)
     } else {
-      font_sets.add(edit text_fonts, id)
+      bit_sets.add(edit text_fonts, id)
     }
   }
 
@@ -70,7 +70,7 @@ fn Policy.keep_allowed(self, edit options: [u64], letter: Str, held: [u64]) {
   claim @keeps(options, old options, letter, held)
 
   // A pin can hold even though it covers an undrawable letter, and mustn't give that one a font.
-  if font_sets.is_empty(options) { return }
+  if bit_sets.is_empty(options) { return }
   match letter_kinds.kind_of(letter) {
     :invisible => {}
     :emoji(first) => {
@@ -93,7 +93,7 @@ fn Policy.drop_avoiding(self, edit options: [u64], first: Char) {
   claim every id: FontId { holds(options, id) == @leaves(id, old options, Int(first)) }
 
   avoiding = (@avoiding else return).fonts_for(first)
-  if not font_sets.is_subset(options, avoiding) { font_sets.subtract(edit options, avoiding) }
+  if not bit_sets.is_subset(options, avoiding) { bit_sets.subtract(edit options, avoiding) }
 }
 
 // Keeps just the fonts that are in `wanted`, unless that would leave none.
@@ -107,5 +107,5 @@ fn prefer(edit options: [u64], wanted: [u64]) {
           or every other: FontId { not (holds(old options, other) and holds(wanted, other)) }))
   }
 
-  if font_sets.overlap(options, wanted) { font_sets.intersect(edit options, wanted) }
+  if bit_sets.overlap(options, wanted) { bit_sets.intersect(edit options, wanted) }
 }

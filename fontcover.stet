@@ -22,7 +22,7 @@ part splitting
 import ./core/am_vowels
 import ./core/letters
 import ./core/coverage { Coverage }
-import ./core/font_sets { Width, holds }
+import ./core/bit_sets { Width, holds }
 import ./core/invisibles
 import ./core/languages
 import ./core/letter_kinds
@@ -84,9 +84,9 @@ pub fn Index.new(fonts: [Font]) -> Index {
   claim result.names == fonts.map(font => font.name)
 
   merged = Coverage(fonts.map(font => font.credited()))
-  var installed = font_sets.empty(merged.width)
+  var installed = bit_sets.empty(merged.width)
   for id, font in fonts {
-    if not font.is_optional { font_sets.add(edit installed, id) }
+    if not font.is_optional { bit_sets.add(edit installed, id) }
   }
 
   needs_policy = fonts.any(font => {
@@ -123,9 +123,9 @@ pub fn Index.fonts_for(self, char: Char) -> List<FontId> {
     result.has(id) == (id < @fonts.size and @fonts[id].has(Int(char)))
   }
 
-  claim font_sets.is_rising(result)
+  claim bit_sets.is_rising(result)
 
-  font_sets.list(@coverage.fonts_for(char))
+  bit_sets.list(@coverage.fonts_for(char))
 }
 
 // The stretches and sets are those of the fonts' ranges. The bytes include the tables for any pins,

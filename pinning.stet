@@ -76,9 +76,9 @@ fn Pins.matching(self, language: Str) -> List<u64> {
     holds(result, number) == languages.is_match(entry.pin.language, language)
   }
 
-  var found = font_sets.empty(@coverage.width)
+  var found = bit_sets.empty(@coverage.width)
   for number, entry in @entries {
-    if languages.matches(entry.language, language) { font_sets.add(edit found, number) }
+    if languages.matches(entry.language, language) { bit_sets.add(edit found, number) }
   }
 
   found
@@ -91,7 +91,7 @@ fn Pins.holding(self, index: Index, title: Str, ends: [Size], language: Str) -> 
   claim terminates
   claim result.size == @coverage.width and @are_held(result, index.fonts, title, language)
 
-  var held = @matching(language), having = font_sets.empty(index.coverage.width)
+  var held = @matching(language), having = bit_sets.empty(index.coverage.width)
   var start: Size = 0
   for done, end in ends {
     invariant start == cuts(title)[done]
@@ -126,14 +126,12 @@ fn Pins.drop_stopped(self, edit held: [u64], index: Index, letter: Str, edit hav
   :plain(first) = letter_kinds.kind_of(letter) else return
   covering = @coverage.fonts_for(first)
   prove every number, entry in @entries { holds(covering, number) == entry.pin.covers(letter) }
-  if not font_sets.overlap(held, covering) or not index.can_draw_with(edit having, letter) {
-    return
-  }
+  if not bit_sets.overlap(held, covering) or not index.can_draw_with(edit having, letter) { return }
 
   proof index_agrees(index, letter)
 
   var from: Size = 0
-  while font_sets.next_shared(held, covering, from) is some(number) {
+  while bit_sets.next_shared(held, covering, from) is some(number) {
     invariant every other, entry in @entries {
       holds(held, other)
         == (holds(old held, other)
@@ -142,7 +140,7 @@ fn Pins.drop_stopped(self, edit held: [u64], index: Index, letter: Str, edit hav
 
     decreases @entries.size - from
 
-    if not font_sets.has(having, @entries[number].font) { font_sets.remove(edit held, number) }
+    if not bit_sets.has(having, @entries[number].font) { bit_sets.remove(edit held, number) }
     from = number + 1
   }
 }
@@ -166,7 +164,7 @@ fn Pins.apply(self, edit options: [u64], held: [u64], first: Char) -> Bool {
   }
 
   var from: Size = 0, longest = -1
-  while font_sets.next_shared(held, covering, from) is some(number) {
+  while bit_sets.next_shared(held, covering, from) is some(number) {
     invariant if longest >= 0 {
       @give(options, held, Int(first), longest, from)
     } else {
@@ -177,11 +175,11 @@ fn Pins.apply(self, edit options: [u64], held: [u64], first: Char) -> Bool {
 
     entry = @entries[number]
     if entry.language.size > longest {
-      font_sets.clear(edit options)
+      bit_sets.clear(edit options)
       longest = entry.language.size
     }
 
-    if entry.language.size == longest { font_sets.add(edit options, entry.font) }
+    if entry.language.size == longest { bit_sets.add(edit options, entry.font) }
     from = number + 1
   }
 

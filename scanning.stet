@@ -80,8 +80,8 @@ pub fn Scanner.new(index: Index) -> Scanner {
     completed_by: List.filled(index.names.size, 0),
     checker: Checker {
       gaps: Gaps { chars: Tally<Char>.new(), combinations: Tally<Text>.new() },
-      letter_fonts: font_sets.empty(index.coverage.width),
-      completing_fonts: font_sets.empty(index.coverage.width),
+      letter_fonts: bit_sets.empty(index.coverage.width),
+      completing_fonts: bit_sets.empty(index.coverage.width),
     },
   }
 }
@@ -125,7 +125,7 @@ fn count_each(edit counts: [Int], fonts: [u64]) {
   claim never panics
   claim every id, count in counts { count == (old counts)[id] + Int(holds(fonts, id)) }
 
-  listed = font_sets.list(fonts)
+  listed = bit_sets.list(fonts)
   for done, font in listed {
     invariant every id, count in counts { count == (old counts)[id] + Int(listed[..done].has(id)) }
 
@@ -160,7 +160,7 @@ fn Checker.check(edit self, index: Index, title: Str, position: Int) -> Bool {
 
   // A font completes the title if it can draw the whole of every letter that's undrawable now.
   var has_gap = false, cutter = letters.Cutter(title)
-  font_sets.add_all(edit @completing_fonts)
+  bit_sets.add_all(edit @completing_fonts)
   spec var done = 0
   while cutter.start < title.size {
     invariant @fits(index) and 0 <= done <= letter_count(title)
@@ -178,7 +178,7 @@ fn Checker.check(edit self, index: Index, title: Str, position: Int) -> Bool {
     spec before = @gaps
     if not index.can_draw_with(edit @letter_fonts, text) {
       has_gap = true
-      font_sets.intersect(edit @completing_fonts, @letter_fonts)
+      bit_sets.intersect(edit @completing_fonts, @letter_fonts)
       @gaps.note_undrawable(index, text, position)
     } else {
       proof drawable_text_adds_nothing(@gaps, index.fonts, text, position)
@@ -209,10 +209,10 @@ inline fn Index.can_draw_with(self, edit having: [u64], letter: Str) -> Bool {
     holds(having, id) == (id < 64 * having.size and @coverage.has_all(id, letter))
   }
 
-  font_sets.add_all(edit having)
+  bit_sets.add_all(edit having)
   @coverage.narrow(edit having, letter)
   proof index_agrees(self, letter)
-  font_sets.overlap(having, @installed)
+  bit_sets.overlap(having, @installed)
 }
 
 // What the titles so far are missing.
@@ -263,7 +263,7 @@ inline fn Index.has_char(self, char: Char) -> Bool {
   claim never panics
   claim result == not is_missing(@fonts, Int(char))
 
-  font_sets.overlap(@coverage.fonts_for(char), @installed)
+  bit_sets.overlap(@coverage.fonts_for(char), @installed)
 }
 
 // Reports on the titles that have been added so far.
@@ -282,7 +282,7 @@ pub fn Scanner.report(self) -> Report {
 
     invariant gains.all_distinct(gain => gain.font)
 
-    if not font_sets.has(@index.installed, font) { gains.push(Gain { font, titles }) }
+    if not bit_sets.has(@index.installed, font) { gains.push(Gain { font, titles }) }
   }
 
   Report {

@@ -127,7 +127,7 @@ fn Index.split_by_letter(self, title: Str, language: Str) -> List<Run> {
     start = end
   }
 
-  proof font_sets.joined_sets(sets, width)
+  proof bit_sets.joined_sets(sets, width)
   spec planned = planner.Letters.of(options, width)
   prove planned.count == letter_count(title)
   plan = planner.choose_fonts(options, width)

@@ -7,7 +7,7 @@
 //
 // The rest of its code point is its page, which is kept in a directory that also narrows a search.
 
-import ./font_sets { Width, holds }
+import ./bit_sets { Width, holds }
 import ./ranges { CodePoint, Range, has_code, last_code_point }
 import ./stretches {
   Merged, SetId, Stretch, are_in_order, id_bits, is_in_stretch, is_set_for, merge,
@@ -49,7 +49,7 @@ pub type Coverage {
 
 spec fn packs_sets(words: [u64], sets: [List<u64>], width: Int) -> Bool {
   words.size == sets.size * width
-    and every id, set in sets { font_sets.nth(words, width, id) == set }
+    and every id, set in sets { bit_sets.nth(words, width, id) == set }
 }
 
 spec fn packs_stretches(boundaries: [Boundary], stretches: [Stretch]) -> Bool {
@@ -78,11 +78,11 @@ spec fn is_id_at(id: SetId, stretches: [Stretch], code: Int) -> Bool {
 pub fn Coverage.new(fonts: [List<Range>]) -> Coverage {
   claim never panics
   claim terminates
-  claim result.fonts == fonts and result.width == font_sets.width_for(fonts.size)
+  claim result.fonts == fonts and result.width == bit_sets.width_for(fonts.size)
 
-  width = font_sets.width_for(fonts.size)
+  width = bit_sets.width_for(fonts.size)
   merged = merge(fonts, width)
-  proof font_sets.joined_sets(merged.sets, width)
+  proof bit_sets.joined_sets(merged.sets, width)
   Coverage {
     width,
     sets: merged.sets.flatten(),
@@ -180,7 +180,7 @@ pub fn Coverage.narrow(self, edit fonts: [u64], text: Str) {
         == (holds(old fonts, font) and @has_all(font, text))
     }
 
-    font_sets.intersect(edit fonts, @fonts_for(char))
+    bit_sets.intersect(edit fonts, @fonts_for(char))
   }
 }
 
@@ -197,7 +197,7 @@ pub fn Coverage.best_for_all(self, fonts: [u64], text: Str) -> Size? {
   // it.
   for at, word in fonts {
     left = @narrow_word(at, word, text)
-    if left != 0 { return font_sets.first_in_word(at, left) }
+    if left != 0 { return bit_sets.first_in_word(at, left) }
   }
 
   none

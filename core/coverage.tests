@@ -5,7 +5,7 @@ fn expect_right_fonts(coverage: Coverage, fonts: [List<Range>], code: Int) {
     if covered.any(range => range.first <= code <= range.last) { expected.push(font) }
   }
 
-  expect font_sets.list(coverage.fonts_for(char)) == expected
+  expect bit_sets.list(coverage.fonts_for(char)) == expected
 }
 
 test "a lookup agrees with the ranges, on both sides of each end" (

@@ -7,7 +7,7 @@
 
 part proofs/planner
 
-import ./font_sets { Width, holds }
+import ./bit_sets { Width, holds }
 import ./plans
 
 // A font for a letter, with the fewest changes that the rest of the title then needs.
@@ -25,7 +25,7 @@ pub spec fn Letters.allows(self, at: Int, font: Int) -> Bool {
 
   claim if result { 0 <= font < 64 * @width }
 
-  holds(font_sets.nth(@options, @width, at), font)
+  holds(bit_sets.nth(@options, @width, at), font)
 }
 
 pub spec fn Letters.is_undrawable(self, at: Int) -> Bool {
@@ -95,7 +95,7 @@ inline fn options_for(options: [u64], width: Width, letter: Size) -> [u64] {
 // With no change to spare, the font that's held has to go on, and is known to be able to. With one
 // to spare, it goes on for as long as it can draw and is preferred.
 fn should_keep(held: Choice, best: Choice, fonts: [u64]) -> Bool {
-  held.changes == best.changes or (held.font < best.font and font_sets.has(fonts, held.font))
+  held.changes == best.changes or (held.font < best.font and bit_sets.has(fonts, held.font))
 }
 
 // Returns the choice that each letter would get if the title began there.
@@ -111,8 +111,8 @@ fn best_starts(options: [u64], width: Width) -> List<Choice?> {
 
   // The leaders are the fonts that need only `changes` changes. Any other font that can draw the
   // letter needs exactly one more, so there's no need to keep a count for each font.
-  var leaders = font_sets.empty(width), changes = 0
-  font_sets.add_all(edit leaders)
+  var leaders = bit_sets.empty(width), changes = 0
+  bit_sets.add_all(edit leaders)
   for letter in reverse 0..starts.size {
     invariant starts.size == letters.count and leaders.size == width
     invariant changes == letters.fewest(letter) and 0 <= changes <= starts.size - letter
@@ -122,18 +122,18 @@ fn best_starts(options: [u64], width: Width) -> List<Choice?> {
     }
 
     fonts = options_for(options, width, letter)
-    if font_sets.is_empty(fonts) { continue }
+    if bit_sets.is_empty(fonts) { continue }
 
     prove not letters.is_undrawable(letter)
-    font_sets.intersect(edit leaders, fonts)
-    if font_sets.is_empty(leaders) {
+    bit_sets.intersect(edit leaders, fonts)
+    if bit_sets.is_empty(leaders) {
       // No font that leads at the next letter can draw this one.
       prove letters.forces_change(letter)
       leaders.copy_from(fonts)
       changes += 1
     }
 
-    starts[letter] = font_sets.most_preferred(leaders).map(font => Choice { font, changes })
+    starts[letter] = bit_sets.lowest(leaders).map(font => Choice { font, changes })
   }
 
   starts

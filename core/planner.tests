@@ -21,7 +21,7 @@ test "every title of up to five letters in three fonts gets the best of all answ
       for bit in 0..3 * count {
         if ((pattern >> bit) & 1) == 0 { continue }
         letters[bit / 3].push(fonts[bit % 3])
-        font_sets.add(edit options.chunk(bit / 3, 2), fonts[bit % 3])
+        bit_sets.add(edit options.chunk(bit / 3, 2), fonts[bit % 3])
       }
 
       chosen = choose_fonts(options, 2)

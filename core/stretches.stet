@@ -1,6 +1,6 @@
 // Merges every font's ranges into stretches of code points that have the same fonts.
 
-import ./font_sets { Width, holds }
+import ./bit_sets { Width, holds }
 import ./ranges { CodePoint, Range, has_code, last_code_point }
 
 // Ids can't run out, as there are no more sets than code points.
@@ -71,11 +71,7 @@ pub fn merge(fonts: [List<Range>], width: Width) -> Merged {
   claim result.describes(fonts, width)
 
   edges = sorted_edges(fonts)
-  var sweep = Sweep {
-    depths: List.filled(fonts.size, 0),
-    active: font_sets.empty(width),
-    passed: 0,
-  }
+  var sweep = Sweep { depths: List.filled(fonts.size, 0), active: bit_sets.empty(width), passed: 0 }
 
   var ids = Map<List<u64>, SetId>(), stretches = List<Stretch>()
   var code: CodePoint = 0
@@ -145,9 +141,9 @@ fn Sweep.pass(edit self, edges: [Edge], code: CodePoint) {
 
     @depths[edge.font] += edge.step
     if @depths[edge.font] > 0 {
-      font_sets.add(edit @active, edge.font)
+      bit_sets.add(edit @active, edge.font)
     } else {
-      font_sets.remove(edit @active, edge.font)
+      bit_sets.remove(edit @active, edge.font)
     }
 
     @passed += 1
