@@ -14,7 +14,7 @@ spec fn Policy.is_of(self, fonts: [Font], width: Int) -> Bool {
   @emoji_fonts.size == @text_fonts.size == width
     and @pins.are_of(fonts)
     and (if @avoiding is some(avoiding) {
-      avoiding.width == width and avoiding.fonts == fonts.map(font => font.avoids)
+      avoiding.width == width and avoiding.members == fonts.map(font => font.avoids)
     } else {
       avoid_nothing(fonts)
     })
@@ -92,7 +92,7 @@ fn Policy.drop_avoiding(self, edit options: [u64], first: Char) {
   claim never panics
   claim every id: FontId { holds(options, id) == @leaves(id, old options, Int(first)) }
 
-  avoiding = (@avoiding else return).fonts_for(first)
+  avoiding = (@avoiding else return).members_with(first)
   if not bit_sets.is_subset(options, avoiding) { bit_sets.subtract(edit options, avoiding) }
 }
 

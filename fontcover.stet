@@ -54,18 +54,18 @@ pub data Font {
 
 pub type Index {
   pub readonly names: List<Text>,  // Each font's name, by its FontId.
-  installed: List<u64>,            // The set of fonts that aren't optional.
-  coverage: Coverage,
+  installed: List<u64>,  // The set of fonts that aren't optional.
+  coverage: Coverage,  // The fonts that have each character.
   policy: Policy?,  // This is none if every letter is allowed all the fonts that can draw it.
 
   // The fonts that it was made from. Only claims can read this, and it takes no room.
   pub readonly fonts: ProofOnly<List<Font>>,
 } where installed.size == coverage.width
-  claim @names.size == @coverage.fonts.size == @fonts.size
+  claim @names.size == @coverage.members.size == @fonts.size
   claim every id: FontId {
     holds(@installed, id) == (id < @fonts.size and not @fonts[id].is_optional)
   }
-  claim every id, font in @fonts { is_credited(@coverage.fonts[id], font) }
+  claim every id, font in @fonts { is_credited(@coverage.members[id], font) }
   claim if @policy is some(policy) {
     policy.is_of(@fonts, @coverage.width)
   } else {
@@ -125,7 +125,7 @@ pub fn Index.fonts_for(self, char: Char) -> List<FontId> {
 
   claim bit_sets.is_rising(result)
 
-  bit_sets.list(@coverage.fonts_for(char))
+  bit_sets.list(@coverage.members_with(char))
 }
 
 // The stretches and sets are those of the fonts' ranges. The bytes include the tables for any pins,

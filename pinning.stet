@@ -9,10 +9,12 @@ pub data Pin {
   language: Text = "",  // "zh" also applies to titles in "zh-Hant", and "" to every title.
 }
 
-// The pins of the fonts that aren't optional. They're numbered, and packed as the fonts are, so a
-// set of pins has the same form as a set of fonts.
-type Pins { entries: List<PinEntry>, coverage: Coverage }
-  claim are_copies(@entries, @coverage.fonts)
+// The pins of the fonts that aren't optional.
+type Pins {
+  entries: List<PinEntry>,  // A pin's number is its position here.
+  coverage: Coverage,       // The pins whose ranges have each character.
+}
+  claim are_copies(@entries, @coverage.members)
 
 type PinEntry { font: FontId, language: Text, pin: ProofOnly<Pin> }
 
@@ -124,7 +126,7 @@ fn Pins.drop_stopped(self, edit held: [u64], index: Index, letter: Str, edit hav
   }
 
   :plain(first) = letter_kinds.kind_of(letter) else return
-  covering = @coverage.fonts_for(first)
+  covering = @coverage.members_with(first)
   prove every number, entry in @entries { holds(covering, number) == entry.pin.covers(letter) }
   if not bit_sets.overlap(held, covering) or not index.can_draw_with(edit having, letter) { return }
 
@@ -158,7 +160,7 @@ fn Pins.apply(self, edit options: [u64], held: [u64], first: Char) -> Bool {
     options == old options
   }
 
-  covering = @coverage.fonts_for(first)
+  covering = @coverage.members_with(first)
   prove every number: Size {
     @applies(number, held, Int(first)) == (holds(held, number) and holds(covering, number))
   }

@@ -104,7 +104,7 @@ fn Scanner.count(edit self, title: Str) {
   claim terminates
   claim @added == old @added + [title] and @fonts() == (old self).fonts()
 
-  if @index.coverage.best_for_all(@index.installed, title) is some(_font) {
+  if @index.coverage.first_with_all(@index.installed, title) is some(_font) {
     proof one_font_completes(@index, _font, title)
   } else if not @checker.check(@index, title, @titles) {
     @incomplete_titles += 1
@@ -263,7 +263,7 @@ inline fn Index.has_char(self, char: Char) -> Bool {
   claim never panics
   claim result == not is_missing(@fonts, Int(char))
 
-  bit_sets.overlap(@coverage.fonts_for(char), @installed)
+  bit_sets.overlap(@coverage.members_with(char), @installed)
 }
 
 // Reports on the titles that have been added so far.

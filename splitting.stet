@@ -72,7 +72,7 @@ inline fn Index.split_in_one_font(self, title: Str, language: Str) -> List<Run>?
 
   if title.is_empty() { return some([]) }
   if @policy is not none { return none }
-  font = try @coverage.best_for_all(@installed, title)
+  font = try @coverage.first_with_all(@installed, title)
   runs: List<Run> = [Run { text: title, start: 0, font }]
   proof one_font_is_best(@fonts, title, language, plan_of(runs, title), font)
   runs

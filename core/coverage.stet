@@ -1,7 +1,9 @@
-// Every font's ranges, merged into one packed list of boundaries.
+// Many lists of ranges, merged into one packed list of boundaries, which says which of the lists
+// have a character. Each list is called a member, and is known by its position. It may be what a
+// font draws, what a font avoids or what a pin covers, and only the caller knows which.
 //
-// A boundary begins a stretch of code points that have the same fonts, and names that set of fonts.
-// Each distinct set is stored once. A boundary takes 32 bits:
+// A boundary begins a stretch of code points that have the same members, and names that set of
+// members. Each distinct set is stored once. A boundary takes 32 bits:
 //
 //     | unused: 2 bits | its offset in its page: 9 bits | the id of its set: 21 bits |
 //
@@ -37,11 +39,11 @@ pub type Coverage {
   ascii_ids: [SetId; ascii_size],  // Most characters of most titles need no search.
 
   // The ranges that this was made from, and its stretches and sets before they were packed.
-  pub readonly fonts: ProofOnly<List<List<Range>>>,
+  pub readonly members: ProofOnly<List<List<Range>>>,
   merged: ProofOnly<Merged>,
 }
   // The stretches say just what the ranges do, and all four tables agree with the stretches.
-  claim @fonts.size <= 64 * @width and @merged.describes(@fonts, @width)
+  claim @members.size <= 64 * @width and @merged.describes(@members, @width)
   claim packs_sets(@sets, @merged.sets, @width)
   claim packs_stretches(@boundaries, @merged.stretches)
   claim is_page_directory(@page_starts, @merged.stretches)
@@ -74,14 +76,14 @@ spec fn is_id_at(id: SetId, stretches: [Stretch], code: Int) -> Bool {
   any at, stretch in stretches { is_in_stretch(stretches, at, code) and stretch.set_id == id }
 }
 
-// Takes each font's ranges, which may be in any order and may overlap.
-pub fn Coverage.new(fonts: [List<Range>]) -> Coverage {
+// Takes each member's ranges, which may be in any order and may overlap.
+pub fn Coverage.new(members: [List<Range>]) -> Coverage {
   claim never panics
   claim terminates
-  claim result.fonts == fonts and result.width == bit_sets.width_for(fonts.size)
+  claim result.members == members and result.width == bit_sets.width_for(members.size)
 
-  width = bit_sets.width_for(fonts.size)
-  merged = merge(fonts, width)
+  width = bit_sets.width_for(members.size)
+  merged = merge(members, width)
   proof bit_sets.joined_sets(merged.sets, width)
   Coverage {
     width,
@@ -92,7 +94,7 @@ pub fn Coverage.new(fonts: [List<Range>]) -> Coverage {
       page => count_below(merged.stretches, page * page_size),
     ),
     ascii_ids: ascii_ids(merged.stretches),
-    fonts: proof_only(fonts),
+    members: proof_only(members),
     merged: proof_only(merged),
   }
 }
@@ -125,9 +127,9 @@ fn ascii_ids(stretches: [Stretch]) -> [SetId; ascii_size] {
   ids
 }
 
-// Returns the id of the set of fonts that have `char`.
+// Returns the id of the set of members that have `char`.
 inline fn Coverage.set_id(self, char: Char) -> SetId {
-  claim result < @merged.sets.size and is_set_for(@merged.sets[result], @fonts, Int(char))
+  claim result < @merged.sets.size and is_set_for(@merged.sets[result], @members, Int(char))
 
   if Int(char) < ascii_size { @ascii_ids[Int(char)] } else { @search(char) }
 }
@@ -154,48 +156,51 @@ fn Coverage.set(self, id: SetId) -> [u64] {
   @sets[Int(id) * @width..][..@width]
 }
 
-pub fn Coverage.fonts_for(self, char: Char) -> [u64] {
+// Returns the set of members whose ranges have `char`.
+pub fn Coverage.members_with(self, char: Char) -> [u64] {
   claim never panics
-  claim result.size == @width and is_set_for(result, @fonts, Int(char))
+  claim result.size == @width and is_set_for(result, @members, Int(char))
 
   @set(@set_id(char))
 }
 
-// The font is one of this coverage's, and has every character of `text`.
-pub spec fn Coverage.has_all(self, font: Int, text: [u8]) -> Bool {
-  every code in utf8_chars(text) { 0 <= font < @fonts.size and has_code(@fonts[font], code) }
+// The member is one of this coverage's, and has every character of `text`.
+pub spec fn Coverage.has_all(self, member: Int, text: [u8]) -> Bool {
+  every code in utf8_chars(text) {
+    0 <= member < @members.size and has_code(@members[member], code)
+  }
 }
 
-// Removes from `fonts` any that lacks a character of `text`.
-pub fn Coverage.narrow(self, edit fonts: [u64], text: Str) {
-  proved require fonts.size == @width
+// Removes from `set` any member that lacks a character of `text`.
+pub fn Coverage.narrow(self, edit set: [u64], text: Str) {
+  proved require set.size == @width
   claim never panics
-  claim every font: Size {
-    holds(fonts, font) == (holds(old fonts, font) and @has_all(font, text))
+  claim every member: Size {
+    holds(set, member) == (holds(old set, member) and @has_all(member, text))
   }
 
   for char in text.chars {
-    invariant every font: Size {
-      (holds(fonts, font) and @has_all(font, _rest))
-        == (holds(old fonts, font) and @has_all(font, text))
+    invariant every member: Size {
+      (holds(set, member) and @has_all(member, _rest))
+        == (holds(old set, member) and @has_all(member, text))
     }
 
-    bit_sets.intersect(edit fonts, @fonts_for(char))
+    bit_sets.intersect(edit set, @members_with(char))
   }
 }
 
-// Returns the most preferred of `fonts` that has every character of `text`.
-pub fn Coverage.best_for_all(self, fonts: [u64], text: Str) -> Size? {
-  proved require fonts.size == @width
+// Returns the first member of `set` that has every character of `text`.
+pub fn Coverage.first_with_all(self, set: [u64], text: Str) -> Size? {
+  proved require set.size == @width
   claim never panics
-  claim if result is some(best) { holds(fonts, best) and @has_all(best, text) }
-  claim every font: Size {
-    if holds(fonts, font) and @has_all(font, text) { result is some(best) and best <= font }
+  claim if result is some(first) { holds(set, first) and @has_all(first, text) }
+  claim every member: Size {
+    if holds(set, member) and @has_all(member, text) { result is some(first) and first <= member }
   }
 
   // Going one word at a time keeps the intersection in a register, and the first usually settles
   // it.
-  for at, word in fonts {
+  for at, word in set {
     left = @narrow_word(at, word, text)
     if left != 0 { return bit_sets.first_in_word(at, left) }
   }
@@ -207,18 +212,18 @@ pub fn Coverage.best_for_all(self, fonts: [u64], text: Str) -> Size? {
 inline fn Coverage.narrow_word(self, at: Size, word: u64, text: Str) -> u64 {
   proved require at < @width
   claim never panics
-  claim every font: Size {
-    if font / 64 == at {
-      has_bit(result, font % 64) == (has_bit(word, font % 64) and @has_all(font, text))
+  claim every member: Size {
+    if member / 64 == at {
+      has_bit(result, member % 64) == (has_bit(word, member % 64) and @has_all(member, text))
     }
   }
 
   var left = word
   for char in text.chars {
-    invariant every font: Size {
-      if font / 64 == at {
-        (has_bit(left, font % 64) and @has_all(font, _rest))
-          == (has_bit(word, font % 64) and @has_all(font, text))
+    invariant every member: Size {
+      if member / 64 == at {
+        (has_bit(left, member % 64) and @has_all(member, _rest))
+          == (has_bit(word, member % 64) and @has_all(member, text))
       }
     }
 
@@ -232,16 +237,18 @@ inline fn Coverage.narrow_word(self, at: Size, word: u64, text: Str) -> u64 {
 inline fn Coverage.word_for(self, char: Char, at: Size) -> u64 {
   proved require at < @width
   claim never panics
-  claim every font: Size {
-    if font / 64 == at {
-      has_bit(result, font % 64) == (font < @fonts.size and has_code(@fonts[font], Int(char)))
+  claim every member: Size {
+    if member / 64 == at {
+      has_bit(result, member % 64)
+        == (member < @members.size and has_code(@members[member], Int(char)))
     }
   }
 
   @sets[Int(@set_id(char)) * @width + at]
 }
 
-// How large an index's tables are.
+// How large an index's tables are. The names are those that the package's users see, for whom the
+// members are fonts.
 pub data Footprint { stretches: Size, font_sets: Size, bytes: Int }
 
 pub fn Coverage.footprint(self) -> Footprint {

@@ -42,8 +42,8 @@ spec fn Pins.give(self, set: [u64], held: [u64], code: Int, longest: Int, end: I
 // The table says that the font avoids `code`.
 spec fn Policy.is_avoided(self, id: Int, code: Int) -> Bool {
   @avoiding is some(avoiding)
-    and 0 <= id < avoiding.fonts.size
-    and ranges.has_code(avoiding.fonts[id], code)
+    and 0 <= id < avoiding.members.size
+    and ranges.has_code(avoiding.members[id], code)
 }
 
 // The font is one of `able`, and either it doesn't avoid `code` or they all do.
