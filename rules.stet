@@ -162,7 +162,7 @@ pub spec fn avoid_nothing(fonts: [Font]) -> Bool {
 }
 
 // `plan` gives each letter a font that it's allowed, or none if no font can draw it.
-pub spec fn is_plan_in(fonts: [Font], title: Str, plan: [FontId?], language: Str) -> Bool {
+pub spec fn is_plan(fonts: [Font], title: Str, plan: [FontId?], language: Str) -> Bool {
   plan.size == letter_count(title) and every at, choice in plan {
     if choice is some(id) {
       is_allowed(fonts, id, title, language, letter(title, at))
@@ -173,9 +173,9 @@ pub spec fn is_plan_in(fonts: [Font], title: Str, plan: [FontId?], language: Str
 }
 
 // No other plan has fewer font changes, or has as few and wins the tie.
-pub spec fn is_best_plan_in(fonts: [Font], title: Str, plan: [FontId?], language: Str) -> Bool {
-  is_plan_in(fonts, title, plan, language) and every other: List<FontId?> {
-    if is_plan_in(fonts, title, other, language) { plans.is_as_good(plan, other) }
+pub spec fn is_best_plan(fonts: [Font], title: Str, plan: [FontId?], language: Str) -> Bool {
+  is_plan(fonts, title, plan, language) and every other: List<FontId?> {
+    if is_plan(fonts, title, other, language) { plans.is_as_good(plan, other) }
   }
 }
 
@@ -212,22 +212,9 @@ pub spec fn plan_of(runs: [Run], title: Str) -> [FontId?] {
   cuts(title)[..letter_count(title)].map(cut => font_at(runs, cut))
 }
 
-pub spec fn is_best_split_in(runs: [Run], fonts: [Font], title: Str, language: Str) -> Bool {
+pub spec fn is_best_split(runs: [Run], fonts: [Font], title: Str, language: Str) -> Bool {
   are_runs_of(runs, title, title.size)
-    and is_best_plan_in(fonts, title, plan_of(runs, title), language)
-}
-
-// These three are for a title with no language.
-pub spec fn is_plan(fonts: [Font], title: Str, plan: [FontId?]) -> Bool {
-  is_plan_in(fonts, title, plan, "")
-}
-
-pub spec fn is_best_plan(fonts: [Font], title: Str, plan: [FontId?]) -> Bool {
-  is_best_plan_in(fonts, title, plan, "")
-}
-
-pub spec fn is_best_split(runs: [Run], fonts: [Font], title: Str) -> Bool {
-  is_best_split_in(runs, fonts, title, "")
+    and is_best_plan(fonts, title, plan_of(runs, title), language)
 }
 
 // The runs' texts, end to end.

@@ -20,7 +20,7 @@ pub fn Index.split(self, title: Str, language: Str = "") -> List<Run> {
   claim never panics
   claim terminates
   claim joined(result) == title.bytes
-  claim is_best_split_in(result, @fonts, title, language)
+  claim is_best_split(result, @fonts, title, language)
 
   // A title has an undrawable run just if a scan would count it as incomplete.
   claim result.any(run => run.font is none) == not is_complete(@fonts, title)
@@ -43,7 +43,7 @@ pub fn Index.split(self, title: Str, language: Str = "") -> List<Run> {
   runs = @split_in_one_font(title, language) else @split_by_letter(title, language)
   proof gaps_are_undrawable_letters(runs, @fonts, title, language)
   prove every other: List<Run> {
-    if is_best_split_in(other, @fonts, title, language) { runs == other }
+    if is_best_split(other, @fonts, title, language) { runs == other }
   } by {
     best_split_is_unique(runs, other, @fonts, title, language)
   }
@@ -67,7 +67,7 @@ inline fn Index.split_in_one_font(self, title: Str, language: Str) -> List<Run>?
   from title
   claim never panics
   claim if result is some(runs) {
-    joined(runs) == title.bytes and is_best_split_in(runs, @fonts, title, language)
+    joined(runs) == title.bytes and is_best_split(runs, @fonts, title, language)
   }
 
   if title.is_empty() { return some([]) }
@@ -82,7 +82,7 @@ fn Index.split_by_letter(self, title: Str, language: Str) -> List<Run> {
   from title
   claim never panics
   claim terminates
-  claim joined(result) == title.bytes and is_best_split_in(result, @fonts, title, language)
+  claim joined(result) == title.bytes and is_best_split(result, @fonts, title, language)
 
   width = @coverage.width
   ends = letter_ends(title)

@@ -11,10 +11,6 @@ pub spec fn has_code(ranges: [Range], code: Int) -> Bool {
   any range in ranges { range.first <= code <= range.last }
 }
 
-pub spec fn has_text(ranges: [Range], text: [u8]) -> Bool {
-  every code in utf8_chars(text) { has_code(ranges, code) }
-}
-
 pub fn has(ranges: [Range], code: CodePoint) -> Bool {
   claim result == has_code(ranges, code)
 

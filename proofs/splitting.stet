@@ -57,7 +57,7 @@ proof fn one_font_is_best(fonts: [Font], title: Str, language: Str, plan: [FontI
   }
 
   require plan.size == letter_count(title) and every font in plan { font == best }
-  claim is_best_plan_in(fonts, title, plan, language)
+  claim is_best_plan(fonts, title, plan, language)
 
   // A font that can draw the title can draw each of its letters.
   can_draw_by_letters(fonts, best, title)
@@ -70,7 +70,7 @@ proof fn one_font_is_best(fonts: [Font], title: Str, language: Str, plan: [FontI
 
   plans.steady_plan(plan, best)
   prove every other: List<FontId?> {
-    if is_plan_in(fonts, title, other, language) { plans.is_as_good(plan, other) }
+    if is_plan(fonts, title, other, language) { plans.is_as_good(plan, other) }
   } by {
     if other[0] is some(rival) {
       plans.steady_plan(other, rival)
@@ -102,7 +102,7 @@ proof fn best_for_options_is_best(
     planned.is_undrawable(at) == not is_drawable(fonts, letter(title, at))
   }
 
-  claim is_best_plan_in(fonts, title, plan, language)
+  claim is_best_plan(fonts, title, plan, language)
 }
 
 // A byte that's inside a run has that run's font.
@@ -119,7 +119,7 @@ proof fn font_inside_run(runs: [Run], title: Str, end: Int, at: Int, offset: Int
 }
 
 proof fn run_is_sound(runs: [Run], fonts: [Font], title: Str, language: Str, at: Int) {
-  require is_best_split_in(runs, fonts, title, language) and 0 <= at < runs.size
+  require is_best_split(runs, fonts, title, language) and 0 <= at < runs.size
   claim if runs[at].font is some(id) {
     can_draw(fonts, id, runs[at].text)
   } else {
@@ -145,8 +145,8 @@ proof fn run_is_sound(runs: [Run], fonts: [Font], title: Str, language: Str, at:
 
 // The rules allow only one split of a title.
 proof fn best_split_is_unique(runs: [Run], other: [Run], fonts: [Font], title: Str, language: Str) {
-  require is_best_split_in(runs, fonts, title, language)
-    and is_best_split_in(other, fonts, title, language)
+  require is_best_split(runs, fonts, title, language)
+    and is_best_split(other, fonts, title, language)
   claim runs == other
 
   plans.equal_plans_tie(plan_of(runs, title), plan_of(other, title))
@@ -185,7 +185,7 @@ proof fn run_is_no_shorter(runs: [Run], other: [Run], title: Str, at: Int) {
 
 // A letter has no font just if it's in a run that has none.
 proof fn gaps_are_undrawable_letters(runs: [Run], fonts: [Font], title: Str, language: Str) {
-  require is_best_split_in(runs, fonts, title, language)
+  require is_best_split(runs, fonts, title, language)
   claim runs.any(run => run.font is none) == not is_complete(fonts, title)
 
   if runs.find_where(run => run.font is none) is some(at) {
