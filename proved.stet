@@ -1,4 +1,7 @@
-// Rules that tie several of the package's calls together.
+// The promises to users that tie several of the package's calls together. Their lemmas are in
+// proofs/proved.stet.
+
+part proofs/proved
 
 import ./fontcover {
   Font, Gain, Index, can_draw, completes, count_completed, count_incomplete, is_complete,
@@ -32,16 +35,6 @@ fn count_with_gaps(index: Index, titles: [Str]) -> Int {
   }
 
   count
-}
-
-proof fn gain_is_the_difference(fonts: [Font], id: Int, titles: [Text]) {
-  require 0 <= id < fonts.size
-  claim count_completed(fonts, id, titles)
-    == count_incomplete(fonts, titles) - count_incomplete(with_added(fonts, id), titles)
-
-  prove every title in titles {
-    if is_complete(fonts, title) { is_complete(with_added(fonts, id), title) }
-  }
 }
 
 // The two lists may differ in their pins, their avoided ranges and their emoji fonts.
@@ -78,24 +71,15 @@ pub proof fn policy_changes_no_scan(fonts: [Font], others: [Font], titles: [Str]
   claim Index(fonts).scan(titles).has_right_counts(others, titles)
   claim Index(fonts).scan(titles).lists_what_is_missing(others, titles)
 
-  same_fonts_count_alike(fonts, others, 0, titles)
+  same_fonts_count_alike(fonts, others, titles)
   prove every id in 0..fonts.size {
     count_completed(fonts, id, titles) == count_completed(others, id, titles)
   } by {
-    same_fonts_count_alike(fonts, others, id, titles)
+    same_fonts_gain_alike(fonts, others, id, titles)
   }
 
-  prove every char: Char {
-    titles_with_char(fonts, titles, char) == titles_with_char(others, titles, char)
-  } by {
-    same_fonts_miss_alike(fonts, others, titles, char, [])
-  }
-
-  prove every text: Text {
-    titles_with_combination(fonts, titles, text) == titles_with_combination(others, titles, text)
-  } by {
-    same_fonts_miss_alike(fonts, others, titles, ' ', text)
-  }
+  same_fonts_miss_same_chars(fonts, others, titles)
+  same_fonts_miss_same_combinations(fonts, others, titles)
 }
 
 // Whatever is pinned, nobody sees a text font's black heart if an emoji font has the red one,
@@ -114,21 +98,6 @@ pub proof fn emoji_keep_their_color(
   claim plan_of(Index(fonts).split(title, language), title)[at] is some(id) and fonts[id].is_emoji
 
   emoji_are_allowed_color(fonts, title, language, letter(title, at), color)
-}
-
-proof fn emoji_are_allowed_color(
-  fonts: [Font],
-  title: Str,
-  language: Str,
-  text: [u8],
-  color: Size,
-) {
-  require letter_kinds.is_emoji(text) and is_left(fonts, color, text) and fonts[color].is_emoji
-  claim every id: Size {
-    if is_allowed(fonts, id, title, language, text) { fonts[id].is_emoji }
-  }
-
-  letter_kinds.emoji_are_visible(text)
 }
 
 // Nobody sees a letter in a font that avoids it, if another font would draw it, unless it's pinned
@@ -166,49 +135,5 @@ pub proof fn am_is_drawn_whole(fonts: [Font], title: Str, language: Str) {
     if run.font is some(id) and utf8_chars(run.text).has(0xeb3) {
       fonts[id].lists(0xeb3) and fonts[id].lists(0xecd) and fonts[id].lists(0xeb2)
     }
-  }
-}
-
-proof fn same_fonts_draw_alike(fonts: [Font], others: [Font], title: Str) {
-  require are_same_fonts(fonts, others)
-  claim every at: Size {
-    is_drawable(fonts, letter(title, at)) == is_drawable(others, letter(title, at))
-  }
-
-  claim is_complete(fonts, title) == is_complete(others, title)
-}
-
-proof fn same_fonts_count_alike(fonts: [Font], others: [Font], id: Int, titles: [Text]) {
-  require are_same_fonts(fonts, others)
-  claim count_incomplete(fonts, titles) == count_incomplete(others, titles)
-  claim count_completed(fonts, id, titles) == count_completed(others, id, titles)
-
-  prove every title in titles {
-    is_complete(fonts, title) == is_complete(others, title)
-      and completes(fonts, id, title) == completes(others, id, title)
-  } by {
-    same_fonts_draw_alike(fonts, others, title)
-    same_fonts_draw_alike(with_added(fonts, id), with_added(others, id), title)
-  }
-}
-
-proof fn same_fonts_miss_alike(
-  fonts: [Font],
-  others: [Font],
-  titles: [Text],
-  char: Char,
-  text: [u8],
-) {
-  require are_same_fonts(fonts, others)
-  claim titles_with_char(fonts, titles, char) == titles_with_char(others, titles, char)
-  claim titles_with_combination(fonts, titles, text)
-    == titles_with_combination(others, titles, text)
-  decreases titles.size
-
-  prove is_drawable(fonts, text) == is_drawable(others, text)
-  prove every code: Int { is_missing(fonts, code) == is_missing(others, code) }
-
-  if titles.size > 0 {
-    same_fonts_miss_alike(fonts, others, titles[..titles.size - 1], char, text)
   }
 }
