@@ -1,4 +1,13 @@
-test kind_of {
+import ./letters { Cutter }
+
+// `kind_of` is only ever given one letter, so each case has to be one.
+fn kind_of_letter(letter: Str) -> Kind {
+  var cutter = Cutter(letter)
+  expect cutter.next_cut() == letter.size
+  kind_of(letter)
+}
+
+test kind_of_letter {
   "a"                 => :plain('a')
   "e\u{301}"          => :plain('e')
   "🎉"                => :emoji('🎉')
@@ -13,7 +22,8 @@ test kind_of {
   "🇯🇵"                => :emoji('🇯')
   "a\u{fe0f}"         => :plain('a')
   "a\u{20e3}"         => :plain('a')
-  "a🏽"               => :plain('a')
+  "🏽"                => :emoji('🏽')
+  "\u{600}☝🏽"         => :plain('\u{600}')
   "\u{600}🎉"         => :plain('\u{600}')
   "\u{fe0f}"          => :invisible
   "\u{200e}\u{ad}"    => :invisible

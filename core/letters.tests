@@ -35,7 +35,8 @@ test "the letters join to make the text" (text: Text) {
   expect not cut(text).has("")
 }
 
-// Goes through the whole text once, where `next_cut` begins again at each grapheme.
+// Goes through the whole text once, where `next_cut` begins again at each grapheme. It joins every
+// skin tone to what's before it, as Unicode does, so it's wrong for a text with a stray one.
 fn cut_in_one_pass(text: Str) -> List<Text> {
   var letters = List<Text>()
   for grapheme in unicode.graphemes(text) {
@@ -51,7 +52,8 @@ fn cut_in_one_pass(text: Str) -> List<Text> {
   letters
 }
 
-// There's one of each kind of character that the rules for letters tell apart.
+// There's one of each kind of character that the rules for letters tell apart, except for a skin
+// tone. The last test puts one of those among them.
 const kinds_of_char = "a\r\n\t\u{301}\u{903}\u{102c}\u{600}\u{200d}\u{200e}🎤\u{1f1ef}\u{1100}\u{1161}\u{11a8}가각\u{915}\u{94d}"
 
 test "every text of up to four kinds of character is cut as it is in one pass" {
