@@ -1,6 +1,6 @@
 // The three of Unicode's emoji properties that the package uses.
 
-import unicode
+import ./properties
 import ./ranges { Range }
 
 // The characters that have a property.
@@ -34,14 +34,4 @@ pub fn Property.has(self, char: Char) -> Bool {
   @ranges.get(passed) is some(range) and range.first <= Int(char)
 }
 
-fn find(name: Str) -> Property? {
-  ends = try unicode.property_ranges(name)
-  var found = List<Range>()
-  for pair in ends.chunks(2) {
-    [first, last] = pair else return none
-    if found.any(earlier => earlier.last >= first) { return none }
-    found.push(Range(first, last) catch _ { return none })
-  }
-
-  Property { ranges: found }
-}
+fn find(name: Str) -> Property? { Property { ranges: try properties.ranges_of(name) } }

@@ -1,3 +1,5 @@
+import unicode
+
 fn expect_same_as_unicode(property: Property, name: Str) {
   ends = unicode.property_ranges(name) else panic("Unicode has no property {name}")
   var expected = List<Int>(), found = List<Int>()

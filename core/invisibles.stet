@@ -2,6 +2,7 @@
 // and the like. Many fonts list none of them, so the index credits them to every font.
 
 import unicode
+import ./properties
 import ./ranges { Range }
 
 pub spec fn has_code(code: Int) -> Bool {
@@ -23,15 +24,11 @@ fn is_drawn_anyway(code: Int) -> Bool {
 pub const all: List<Range> = find_all() else panic("Unicode's default ignorables can't be read")
 
 fn find_all() -> List<Range>? {
-  ends = try unicode.property_ranges("Default_Ignorable_Code_Point")
-  var found = List<Range>()
-  for pair in ends.chunks(2) {
-    [first, last] = pair else return none
-    for code in first..=last {
-      if is_drawn_anyway(code) { continue }
-      extends_last = found.last() is some(range) and range.last + 1 == code
-      start = if extends_last { (try found.pop()).first } else { code }
-      found.push(Range(start, code) catch _ { return none })
+  ignorables = try properties.ranges_of("Default_Ignorable_Code_Point")
+  var found = copy ignorables
+  for range in ignorables {
+    for code in range.first..=range.last {
+      if is_drawn_anyway(code) { found = ranges.without(found, code) }
     }
   }
 
