@@ -59,6 +59,63 @@ fn Policy.bytes(self) -> Int {
     + (@avoiding?.footprint().bytes else 0)
 }
 
+// Returns the set of fonts that each letter is allowed, with the sets end to end.
+inline fn Index.allowed_fonts(self, title: Str, ends: [Size], language: Str) -> List<u64> {
+  proved require are_ends(ends, title)
+  claim never panics
+  claim terminates
+  claim are_allowed_sets(result, @coverage.width, @fonts, title, language)
+
+  var options = @able_fonts(title, ends)
+  if @policy is some(policy) {
+    policy.narrow(edit options, self, title, ends, language)
+  } else {
+    proof able_sets_are_allowed(options, @coverage.width, @fonts, title, language)
+  }
+
+  options
+}
+
+// Takes the set of fonts that can draw each letter, and keeps those that the letter is allowed.
+inline fn Policy.narrow(
+  self,
+  edit options: [u64],
+  index: Index,
+  title: Str,
+  ends: [Size],
+  language: Str,
+) {
+  spec fonts = index.fonts
+
+  proved require @is_of(fonts, index.coverage.width) and are_ends(ends, title)
+  proved require are_able_sets(options, index.coverage.width, fonts, title)
+  claim never panics
+  claim terminates
+  claim are_allowed_sets(options, index.coverage.width, fonts, title, language)
+
+  width = index.coverage.width
+  held = @pins.holding(index, options, title, ends, language)
+  var start: Size = 0
+  for done, end in ends {
+    invariant start == cuts(title)[done]
+    invariant every at in 0..done {
+      are_allowed(bit_sets.nth(options, width, at), fonts, title, language, letter(title, at))
+    }
+
+    invariant every at in done..ends.size {
+      bit_sets.nth(options, width, at) == bit_sets.nth(old options, width, at)
+    }
+
+    spec before = options
+    @keep_allowed(edit options.chunk(done, width), title[start..end], held)
+    proof bit_sets.other_sets_stay(before, options, width, done)
+    spec able = bit_sets.nth(before, width, done)
+    spec kept = bit_sets.nth(options, width, done)
+    proof kept_fonts_are_allowed(self, fonts, title, language, done, held, able, kept)
+    start = end
+  }
+}
+
 // Takes the fonts that can draw `letter`, and keeps those that it's allowed. `held` is the set
 // of pins that hold for its title.
 fn Policy.keep_allowed(self, edit options: [u64], letter: Str, held: [u64]) {

@@ -86,19 +86,25 @@ fn Pins.matching(self, language: Str) -> List<u64> {
   found
 }
 
-// Returns the set of pins that hold for a title, given where each of its letters ends.
-fn Pins.holding(self, index: Index, title: Str, ends: [Size], language: Str) -> List<u64> {
+// Returns the set of pins that hold for a title, given where each of its letters ends. `able` has
+// the set of fonts that can draw each one.
+fn Pins.holding(
+  self,
+  index: Index,
+  able: [u64],
+  title: Str,
+  ends: [Size],
+  language: Str,
+) -> List<u64> {
   proved require @are_of(index.fonts) and are_ends(ends, title)
+  proved require are_able_sets(able, index.coverage.width, index.fonts, title)
   claim never panics
   claim terminates
   claim result.size == @coverage.width and @are_held(result, index.fonts, title, language)
 
-  var held = @matching(language), having = bit_sets.empty(index.coverage.width)
-  var start: Size = 0
+  var held = @matching(language), start: Size = 0
   for done, end in ends {
-    invariant start == cuts(title)[done]
-      and held.size == @coverage.width
-      and having.size == index.coverage.width
+    invariant start == cuts(title)[done] and held.size == @coverage.width
     invariant every number, entry in @entries {
       holds(held, number)
         == (languages.is_match(entry.pin.language, language) and every at in 0..done {
@@ -106,7 +112,7 @@ fn Pins.holding(self, index: Index, title: Str, ends: [Size], language: Str) -> 
         })
     }
 
-    @drop_stopped(edit held, index, title[start..end], edit having)
+    @drop_stopped(edit held, title[start..end], able.chunk(done, index.coverage.width), index.fonts)
     start = end
   }
 
@@ -114,35 +120,42 @@ fn Pins.holding(self, index: Index, title: Str, ends: [Size], language: Str) -> 
 }
 
 // Removes from `held` each pin that covers `letter`, if some font can draw that and the pin's
-// can't. `having` is room for a set of fonts, to save allocating one for each letter.
-fn Pins.drop_stopped(self, edit held: [u64], index: Index, letter: Str, edit having: [u64]) {
-  proved require are_from(@entries, index.fonts)
-  proved require held.size == @coverage.width and having.size == index.coverage.width
+// can't. `able` is the set of fonts that can.
+fn Pins.drop_stopped(
+  self,
+  edit held: [u64],
+  letter: Str,
+  able: [u64],
+  fonts: ProofOnly<List<Font>>,
+) {
+  proved require are_from(@entries, fonts) and are_options(able, fonts, letter)
+  proved require fonts.size <= Size.max_items()
+  proved require held.size == @coverage.width and @fit(able.size)
   claim never panics
   claim terminates
   claim every number, entry in @entries {
     holds(held, number)
-      == (holds(old held, number) and not entry.pin.is_stopped_by(index.fonts, entry.font, letter))
+      == (holds(old held, number) and not entry.pin.is_stopped_by(fonts, entry.font, letter))
   }
 
-  :plain(first) = letter_kinds.kind_of(letter) else return
-  covering = @coverage.members_with(first)
+  // Finding a letter's kind costs more than these tests, so it comes last.
+  covering = @coverage.members_with(letter.chars.first() else return)
+  prove is_drawable(fonts, letter) == any id: FontId { holds(able, id) }
+  if not bit_sets.overlap(held, covering) or bit_sets.is_empty(able) { return }
+  if letter_kinds.kind_of(letter) is not :plain(_) { return }
   prove every number, entry in @entries { holds(covering, number) == entry.pin.covers(letter) }
-  if not bit_sets.overlap(held, covering) or not index.can_draw_with(edit having, letter) { return }
-
-  proof index_agrees(index, letter)
 
   var from: Size = 0
   while bit_sets.next_shared(held, covering, from) is some(number) {
     invariant every other, entry in @entries {
       holds(held, other)
         == (holds(old held, other)
-          and not (other < from and holds(covering, other) and not holds(having, entry.font)))
+          and not (other < from and holds(covering, other) and not holds(able, entry.font)))
     }
 
     decreases @entries.size - from
 
-    if not bit_sets.has(having, @entries[number].font) { bit_sets.remove(edit held, number) }
+    if not bit_sets.has(able, @entries[number].font) { bit_sets.remove(edit held, number) }
     from = number + 1
   }
 }

@@ -78,60 +78,17 @@ inline fn Index.split_in_one_font(self, title: Str, language: Str) -> List<Run>?
   runs
 }
 
+// Finds the title's letters and the fonts that each is allowed, and chooses among those.
 fn Index.split_by_letter(self, title: Str, language: Str) -> List<Run> {
   from title
   claim never panics
   claim terminates
   claim joined(result) == title.bytes and is_best_split(result, @fonts, title, language)
 
-  width = @coverage.width
   ends = letter_ends(title)
-  held: List<u64> = if @policy is some(policy) {
-    policy.pins.holding(self, title, ends, language)
-  } else {
-    []
-  }
-
-  var options = List<u64>(), start: Size = 0
-  if ends.size.checked_mul(width) is some(words) { options.reserve(words) }
-  spec var sets: [List<u64>] = []
-  for done, end in ends {
-    invariant start == cuts(title)[done]
-    invariant sets.size == done and options == sets.flat_map(set => set)
-    invariant every at, set in sets {
-      set.size == width and are_allowed(set, @fonts, title, language, letter(title, at))
-    }
-
-    known = options.size
-    text = title[start..end]
-    @push_options(edit options, text)
-    spec able = options[known..]
-    if @policy is some(policy) {
-      policy.keep_allowed(edit options[known..], text, held)
-      proof kept_fonts_are_allowed(
-        policy,
-        @fonts,
-        title,
-        language,
-        done,
-        held,
-        able,
-        options[known..],
-      )
-    } else {
-      // The fonts that can draw the letter are already the ones that it's allowed.
-      proof no_policy_allows_all(@fonts, title, language, text)
-    }
-
-    spec sets = sets + [options[known..]]
-    start = end
-  }
-
-  proof bit_sets.joined_sets(sets, width)
-  spec planned = planner.Letters.of(options, width)
-  prove planned.count == letter_count(title)
-  plan = planner.choose_fonts(options, width)
-  proof best_for_options_is_best(planned, @fonts, title, language, plan)
+  options = @allowed_fonts(title, ends, language)
+  plan = planner.choose_fonts(options, @coverage.width)
+  proof best_for_options_is_best(options, @coverage.width, @fonts, title, language, plan)
   join_runs(title, ends, plan)
 }
 
@@ -155,30 +112,33 @@ spec fn are_ends(ends: [Size], title: Str) -> Bool {
   ends.size == letter_count(title) and every at, end in ends { end == cuts(title)[at + 1] }
 }
 
-// `set` has just the fonts that can draw `text`.
-spec fn are_options(set: [u64], fonts: [Font], text: [u8]) -> Bool {
-  every id: FontId { holds(set, id) == can_draw(fonts, id, text) }
-}
-
-// `set` has just the fonts that the title's letter `text` is allowed, and has some if it's
-// drawable.
-spec fn are_allowed(set: [u64], fonts: [Font], title: Str, language: Str, text: [u8]) -> Bool {
-  opaque
-
-  (every id: FontId {
-    holds(set, id) == is_allowed(fonts, id, title, language, text)
-  }) and is_drawable(fonts, text) == any id: FontId { holds(set, id) }
-}
-
-inline fn Index.push_options(self, edit options: List<u64>, letter: Str) {
+// Returns the set of fonts that can draw each letter, with the sets end to end.
+inline fn Index.able_fonts(self, title: Str, ends: [Size]) -> List<u64> {
+  proved require are_ends(ends, title)
   claim never panics
-  claim options.size == old options.size + @coverage.width
-    and options[..old options.size] == old options
-  claim are_options(options[old options.size..], @fonts, letter)
+  claim terminates
+  claim are_able_sets(result, @coverage.width, @fonts, title)
 
-  known = options.size
-  options.extend(@installed)
-  @coverage.narrow(edit options[known..], letter)
+  width = @coverage.width
+  var options = List<u64>(), start: Size = 0
+  if ends.size.checked_mul(width) is some(words) { options.reserve(words) }
+  spec var sets: [List<u64>] = []
+  for done, end in ends {
+    invariant start == cuts(title)[done]
+    invariant sets.size == done and options == sets.flat_map(set => set)
+    invariant every at, set in sets {
+      set.size == width and are_options(set, @fonts, letter(title, at))
+    }
+
+    known = options.size
+    options.extend(@installed)
+    @coverage.narrow(edit options[known..], title[start..end])
+    spec sets = sets + [options[known..]]
+    start = end
+  }
+
+  proof bit_sets.joined_sets(sets, width)
+  options
 }
 
 // Takes where each letter of the title ends and its font, and joins neighbors that have the same

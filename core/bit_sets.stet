@@ -214,3 +214,13 @@ pub proof fn joined_sets(sets: [List<u64>], width: Int) {
 
   if sets.last() is some(last) { joined_sets(sets[..sets.size - 1], width) }
 }
+
+// Changing one of the sets that lie end to end leaves the others as they were.
+pub proof fn other_sets_stay(before: [u64], after: [u64], width: Int, n: Int) {
+  require width > 0 and 0 <= n and n * width + width <= before.size == after.size
+  require after[..n * width] == before[..n * width]
+  require after[n * width + width..] == before[n * width + width..]
+  claim every other: Size {
+    other == n or nth(after, width, other) == nth(before, width, other)
+  }
+}

@@ -3,6 +3,41 @@
 
 part of fontcover
 
+// `set` has just the fonts that can draw `text`.
+spec fn are_options(set: [u64], fonts: [Font], text: [u8]) -> Bool {
+  every id: FontId { holds(set, id) == can_draw(fonts, id, text) }
+}
+
+// `sets` has such a set for each of the title's letters, end to end.
+spec fn are_able_sets(sets: [u64], width: Int, fonts: [Font], title: Str) -> Bool {
+  sets.size == letter_count(title) * width and every at in 0..letter_count(title) {
+    are_options(bit_sets.nth(sets, width, at), fonts, letter(title, at))
+  }
+}
+
+// `set` has just the fonts that the title's letter `text` is allowed, and has some if it's
+// drawable.
+spec fn are_allowed(set: [u64], fonts: [Font], title: Str, language: Str, text: [u8]) -> Bool {
+  opaque
+
+  (every id: FontId {
+    holds(set, id) == is_allowed(fonts, id, title, language, text)
+  }) and is_drawable(fonts, text) == any id: FontId { holds(set, id) }
+}
+
+// `sets` has such a set for each of the title's letters, end to end.
+spec fn are_allowed_sets(
+  sets: [u64],
+  width: Int,
+  fonts: [Font],
+  title: Str,
+  language: Str,
+) -> Bool {
+  sets.size == letter_count(title) * width and every at in 0..letter_count(title) {
+    are_allowed(bit_sets.nth(sets, width, at), fonts, title, language, letter(title, at))
+  }
+}
+
 // `held` has just the pins that hold for the title.
 spec fn Pins.are_held(self, held: [u64], fonts: [Font], title: Str, language: Str) -> Bool {
   every number, entry in @entries {
@@ -95,6 +130,18 @@ pub proof fn no_policy_allows_all(fonts: [Font], title: Str, language: Str, text
   require have_no_policy(fonts)
   claim every id: FontId {
     is_allowed(fonts, id, title, language, text) == can_draw(fonts, id, text)
+  }
+}
+
+proof fn able_sets_are_allowed(sets: [u64], width: Int, fonts: [Font], title: Str, language: Str) {
+  require have_no_policy(fonts) and fonts.size <= Size.max_items()
+  require are_able_sets(sets, width, fonts, title)
+  claim are_allowed_sets(sets, width, fonts, title, language)
+
+  prove every at in 0..letter_count(title) {
+    are_allowed(bit_sets.nth(sets, width, at), fonts, title, language, letter(title, at))
+  } by {
+    no_policy_allows_all(fonts, title, language, letter(title, at))
   }
 }
 

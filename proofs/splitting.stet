@@ -83,26 +83,30 @@ proof fn one_font_is_best(fonts: [Font], title: Str, language: Str, plan: [FontI
 // The planner was given just the fonts that each letter is allowed, so its best plan is the
 // title's.
 proof fn best_for_options_is_best(
-  planned: planner.Letters,
+  options: [u64],
+  width: Width,
   fonts: [Font],
   title: Str,
   language: Str,
   plan: [FontId?],
 ) {
-  require planned.count == letter_count(title)
-    and planned.is_best(plan)
-    and fonts.size <= Size.max_items()
-  require every at in 0..planned.count {
+  spec planned = planner.Letters.of(options, width)
+
+  require are_allowed_sets(options, width, fonts, title, language)
+  require planned.is_best(plan) and fonts.size <= Size.max_items()
+
+  claim is_best_plan(fonts, title, plan, language)
+
+  prove planned.count == letter_count(title)
+  prove every at in 0..planned.count {
     every id: FontId {
       planned.allows(at, id) == is_allowed(fonts, id, title, language, letter(title, at))
     }
   }
 
-  require every at in 0..planned.count {
+  prove every at in 0..planned.count {
     planned.is_undrawable(at) == not is_drawable(fonts, letter(title, at))
   }
-
-  claim is_best_plan(fonts, title, plan, language)
 }
 
 // A byte that's inside a run has that run's font.
