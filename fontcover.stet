@@ -11,8 +11,10 @@ pub module
 must only panic explicitly
 
 part allowing
+part drawing
 part pinning
 part proofs/allowing
+part proofs/drawing
 part proofs/scanning
 part proofs/splitting
 part rules
@@ -20,7 +22,7 @@ part scanning
 part splitting
 
 import ./core/am_vowels
-import ./core/letters
+import ./core/letters { are_ends }
 import ./core/coverage { Coverage }
 import ./core/bit_sets { Width, holds }
 import ./core/invisibles

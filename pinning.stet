@@ -128,7 +128,7 @@ fn Pins.drop_stopped(
   able: [u64],
   fonts: ProofOnly<List<Font>>,
 ) {
-  proved require are_from(@entries, fonts) and are_options(able, fonts, letter)
+  proved require are_from(@entries, fonts) and are_able(able, fonts, letter)
   proved require fonts.size <= Size.max_items()
   proved require held.size == @coverage.width and @fit(able.size)
   claim never panics

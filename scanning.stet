@@ -104,8 +104,8 @@ fn Scanner.count(edit self, title: Str) {
   claim terminates
   claim @added == old @added + [title] and @fonts() == (old self).fonts()
 
-  if @index.coverage.first_with_all(@index.installed, title) is some(_font) {
-    proof one_font_completes(@index, _font, title)
+  if @index.best_font_for(title) is some(_font) {
+    proof one_font_completes(@index.fonts, _font, title)
   } else if not @checker.check(@index, title, @titles) {
     @incomplete_titles += 1
     count_each(edit @completed_by, @checker.completing_fonts)
@@ -168,7 +168,7 @@ fn Checker.check(edit self, index: Index, title: Str, position: Int) -> Bool {
     invariant has_gap == any at in 0..done { not is_drawable(index.fonts, letter(title, at)) }
     invariant every id: FontId {
       holds(@completing_fonts, id)
-        == (id < 64 * index.coverage.width and fills_gaps(index, id, title, done))
+        == (id < 64 * index.coverage.width and fills_gaps(index.fonts, id, title, done))
     }
 
     decreases title.size - cutter.start
@@ -176,7 +176,9 @@ fn Checker.check(edit self, index: Index, title: Str, position: Int) -> Bool {
     start = cutter.start
     text = title[start..cutter.next_cut()]
     spec before = @gaps
-    if not index.can_draw_with(edit @letter_fonts, text) {
+    bit_sets.add_all(edit @letter_fonts)
+    index.keep_having(edit @letter_fonts, text)
+    if not bit_sets.overlap(@letter_fonts, index.installed) {
       has_gap = true
       bit_sets.intersect(edit @completing_fonts, @letter_fonts)
       @gaps.note_undrawable(index, text, position)
@@ -190,29 +192,14 @@ fn Checker.check(edit self, index: Index, title: Str, position: Int) -> Bool {
 
   proof if has_gap {
     prove every id: FontId {
-      fills_gaps(index, id, title, done)
+      fills_gaps(index.fonts, id, title, done)
         == (id < index.fonts.size and completes(index.fonts, id, title))
     } by {
-      filling_gaps_completes(index, id, title)
+      filling_gaps_completes(index.fonts, id, title)
     }
   }
 
   not has_gap
-}
-
-// Returns whether the app can draw `letter`, and sets `having` to all the fonts that have it.
-inline fn Index.can_draw_with(self, edit having: [u64], letter: Str) -> Bool {
-  proved require having.size == @coverage.width
-  claim never panics
-  claim result == is_drawable(@fonts, letter)
-  claim every id: FontId {
-    holds(having, id) == (id < 64 * having.size and @coverage.has_all(id, letter))
-  }
-
-  bit_sets.add_all(edit having)
-  @coverage.narrow(edit having, letter)
-  proof index_agrees(self, letter)
-  bit_sets.overlap(having, @installed)
 }
 
 // What the titles so far are missing.
@@ -256,14 +243,6 @@ fn Gaps.note_undrawable(edit self, index: Index, letter: Str, position: Int) {
   }
 
   if not lacks_a_char { @combinations.note(letter, position) }
-}
-
-// Returns whether any of the app's fonts has `char`.
-inline fn Index.has_char(self, char: Char) -> Bool {
-  claim never panics
-  claim result == not is_missing(@fonts, Int(char))
-
-  bit_sets.overlap(@coverage.members_with(char), @installed)
 }
 
 // Reports on the titles that have been added so far.

@@ -72,7 +72,7 @@ inline fn Index.split_in_one_font(self, title: Str, language: Str) -> List<Run>?
 
   if title.is_empty() { return some([]) }
   if @policy is not none { return none }
-  font = try @coverage.first_with_all(@installed, title)
+  font = try @best_font_for(title)
   runs: List<Run> = [Run { text: title, start: 0, font }]
   proof one_font_is_best(@fonts, title, language, plan_of(runs, title), font)
   runs
@@ -85,60 +85,11 @@ fn Index.split_by_letter(self, title: Str, language: Str) -> List<Run> {
   claim terminates
   claim joined(result) == title.bytes and is_best_split(result, @fonts, title, language)
 
-  ends = letter_ends(title)
+  ends = letters.ends(title)
   options = @allowed_fonts(title, ends, language)
   plan = planner.choose_fonts(options, @coverage.width)
   proof best_for_options_is_best(options, @coverage.width, @fonts, title, language, plan)
   join_runs(title, ends, plan)
-}
-
-fn letter_ends(title: Str) -> List<Size> {
-  claim never panics
-  claim terminates
-  claim are_ends(result, title)
-
-  var ends = List<Size>(), cutter = letters.Cutter(title)
-  while cutter.start < title.size {
-    invariant ends.size <= letter_count(title) and cutter.start == cuts(title)[ends.size]
-    decreases title.size - cutter.start
-
-    ends.push(cutter.next_cut())
-  }
-
-  ends
-}
-
-spec fn are_ends(ends: [Size], title: Str) -> Bool {
-  ends.size == letter_count(title) and every at, end in ends { end == cuts(title)[at + 1] }
-}
-
-// Returns the set of fonts that can draw each letter, with the sets end to end.
-inline fn Index.able_fonts(self, title: Str, ends: [Size]) -> List<u64> {
-  proved require are_ends(ends, title)
-  claim never panics
-  claim terminates
-  claim are_able_sets(result, @coverage.width, @fonts, title)
-
-  width = @coverage.width
-  var options = List<u64>(), start: Size = 0
-  if ends.size.checked_mul(width) is some(words) { options.reserve(words) }
-  spec var sets: [List<u64>] = []
-  for done, end in ends {
-    invariant start == cuts(title)[done]
-    invariant sets.size == done and options == sets.flat_map(set => set)
-    invariant every at, set in sets {
-      set.size == width and are_options(set, @fonts, letter(title, at))
-    }
-
-    known = options.size
-    options.extend(@installed)
-    @coverage.narrow(edit options[known..], title[start..end])
-    spec sets = sets + [options[known..]]
-    start = end
-  }
-
-  proof bit_sets.joined_sets(sets, width)
-  options
 }
 
 // Takes where each letter of the title ends and its font, and joins neighbors that have the same

@@ -132,3 +132,7 @@ pub spec fn cuts(text: Str) -> [Int] {
   // Only a proof can make a text that's too long for the Unicode library.
   if text.size <= Size.max_items() { cuts_from(text, 0) } else { [0, text.size] }
 }
+
+pub spec fn are_ends(offsets: [Size], text: Str) -> Bool {
+  offsets.size == cuts(text).size - 1 and every at, end in offsets { end == cuts(text)[at + 1] }
+}

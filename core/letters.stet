@@ -15,6 +15,23 @@ import unicode
 import ./emoji
 import ./invisibles
 
+// Returns where each of the text's letters ends.
+pub fn ends(text: Str) -> List<Size> {
+  claim never panics
+  claim terminates
+  claim are_ends(result, text)
+
+  var found = List<Size>(), cutter = Cutter(text)
+  while cutter.start < text.size {
+    invariant found.size < cuts(text).size and cutter.start == cuts(text)[found.size]
+    decreases text.size - cutter.start
+
+    found.push(cutter.next_cut())
+  }
+
+  found
+}
+
 // Goes through a text's letters in order.
 pub type Cutter {
   pub readonly text: Str,

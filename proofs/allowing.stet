@@ -3,18 +3,6 @@
 
 part of fontcover
 
-// `set` has just the fonts that can draw `text`.
-spec fn are_options(set: [u64], fonts: [Font], text: [u8]) -> Bool {
-  every id: FontId { holds(set, id) == can_draw(fonts, id, text) }
-}
-
-// `sets` has such a set for each of the title's letters, end to end.
-spec fn are_able_sets(sets: [u64], width: Int, fonts: [Font], title: Str) -> Bool {
-  sets.size == letter_count(title) * width and every at in 0..letter_count(title) {
-    are_options(bit_sets.nth(sets, width, at), fonts, letter(title, at))
-  }
-}
-
 // `set` has just the fonts that the title's letter `text` is allowed, and has some if it's
 // drawable.
 spec fn are_allowed(set: [u64], fonts: [Font], title: Str, language: Str, text: [u8]) -> Bool {
@@ -215,7 +203,7 @@ proof fn pinned_fonts_can_draw(fonts: [Font], title: Str, language: Str, at: Int
 proof fn left_fonts_are_right(policy: Policy, fonts: [Font], text: [u8], code: Int, able: [u64]) {
   require fonts.size <= Size.max_items()
     and policy.is_of(fonts, able.size)
-    and are_options(able, fonts, text)
+    and are_able(able, fonts, text)
   require utf8_chars(text).first() == code and not letter_kinds.is_invisible(text)
   claim every id: FontId { policy.leaves(id, able, code) == is_left(fonts, id, text) }
   claim is_drawable(fonts, text) == any id: FontId { is_left(fonts, id, text) }
@@ -237,7 +225,7 @@ proof fn preferred_fonts_are_allowed(
   kept: [u64],
 ) {
   require fonts.size <= Size.max_items()
-    and are_options(able, fonts, text)
+    and are_able(able, fonts, text)
     and policy.is_of(fonts, able.size)
   require utf8_chars(text).first() == code and policy.prefers(kept, able, code, wanted)
   require not letter_kinds.is_invisible(text) and not has_pin(fonts, title, language, text)
@@ -264,7 +252,7 @@ proof fn kept_fonts_are_allowed(
 
   require 0 <= at < letter_count(title) and fonts.size <= Size.max_items()
   require policy.is_of(fonts, able.size) and policy.pins.are_held(held, fonts, title, language)
-  require are_options(able, fonts, text) and policy.keeps(kept, able, text, held)
+  require are_able(able, fonts, text) and policy.keeps(kept, able, text, held)
 
   claim are_allowed(kept, fonts, title, language, text)
 

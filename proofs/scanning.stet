@@ -3,9 +3,10 @@
 part of fontcover
 
 // The font has the whole of each undrawable letter among the title's first `count`.
-spec fn fills_gaps(index: Index, id: Int, title: Str, count: Int) -> Bool {
+spec fn fills_gaps(fonts: [Font], id: Int, title: Str, count: Int) -> Bool {
   every at in 0..count {
-    is_drawable(index.fonts, letter(title, at)) or index.coverage.has_all(id, letter(title, at))
+    is_drawable(fonts, letter(title, at))
+      or (0 <= id < fonts.size and fonts[id].has_all(letter(title, at)))
   }
 }
 
@@ -15,35 +16,27 @@ proof fn added_font_draws(fonts: [Font], id: Int, text: [u8]) {
     == (is_drawable(fonts, text) or fonts[id].has_all(text))
 }
 
-proof fn filling_gaps_completes(index: Index, id: Int, title: Str) {
-  require id >= 0 and not is_complete(index.fonts, title)
-  claim fills_gaps(index, id, title, letter_count(title))
-    == (id < index.fonts.size and completes(index.fonts, id, title))
+proof fn filling_gaps_completes(fonts: [Font], id: Int, title: Str) {
+  require id >= 0 and not is_complete(fonts, title)
+  claim fills_gaps(fonts, id, title, letter_count(title))
+    == (id < fonts.size and completes(fonts, id, title))
 
-  if id < index.fonts.size {
+  if id < fonts.size {
     prove every at in 0..letter_count(title) {
-      is_drawable(with_added(index.fonts, id), letter(title, at))
-        == (is_drawable(index.fonts, letter(title, at))
-          or index.coverage.has_all(id, letter(title, at)))
+      is_drawable(with_added(fonts, id), letter(title, at))
+        == (is_drawable(fonts, letter(title, at)) or fonts[id].has_all(letter(title, at)))
     } by {
-      added_font_draws(index.fonts, id, letter(title, at))
-      index_agrees(index, letter(title, at))
-    }
-  } else {
-    prove every at in 0..letter_count(title) {
-      not index.coverage.has_all(id, letter(title, at))
-    } by {
-      part_is_utf8(title, cuts(title)[at], cuts(title)[at + 1])
+      added_font_draws(fonts, id, letter(title, at))
     }
   }
 }
 
 // This is why a scan can skip a title that one font can draw.
-proof fn one_font_completes(index: Index, id: FontId, title: Str) {
-  require holds(index.installed, id) and index.coverage.has_all(id, title)
-  claim is_complete(index.fonts, title)
+proof fn one_font_completes(fonts: [Font], id: FontId, title: Str) {
+  require can_draw(fonts, id, title)
+  claim is_complete(fonts, title)
 
-  if title.size > 0 { can_draw_by_letters(index.fonts, id, title) }
+  if title.size > 0 { can_draw_by_letters(fonts, id, title) }
 }
 
 // These are `earlier`'s tallies, once the first `count` letters of the title have been noted.
