@@ -18,7 +18,6 @@ inline fn Index.best_font_for(self, text: Str) -> FontId? {
     if can_draw(@fonts, id, text) { result is some(best) and best <= id }
   }
 
-  proof index_agrees(self, text)
   @coverage.first_with_all(@installed, text)
 }
 
@@ -33,7 +32,6 @@ inline fn Index.keep_having(self, edit set: [u64], letter: Str) {
 
   // A letter has a first character, so an id that names no font is always removed.
   prove utf8_chars(letter).first() is not none
-  proof index_agrees(self, letter)
   @coverage.narrow(edit set, letter)
 }
 

@@ -120,7 +120,7 @@ fn Pins.holding(
 }
 
 // Removes from `held` each pin that covers `letter`, if some font can draw that and the pin's
-// can't. `able` is the set of fonts that can.
+// can't. `able` is the set of fonts that can draw the letter.
 fn Pins.drop_stopped(
   self,
   edit held: [u64],
@@ -140,7 +140,6 @@ fn Pins.drop_stopped(
 
   // Finding a letter's kind costs more than these tests, so it comes last.
   covering = @coverage.members_with(letter.chars.first() else return)
-  prove is_drawable(fonts, letter) == any id: FontId { holds(able, id) }
   if not bit_sets.overlap(held, covering) or bit_sets.is_empty(able) { return }
   if letter_kinds.kind_of(letter) is not :plain(_) { return }
   prove every number, entry in @entries { holds(covering, number) == entry.pin.covers(letter) }

@@ -117,6 +117,8 @@ fn best_starts(options: [u64], width: Width) -> List<Choice?> {
     invariant starts.size == letters.count and leaders.size == width
     invariant changes == letters.fewest(letter) and 0 <= changes <= starts.size - letter
     invariant every font: Size { holds(leaders, font) == letters.leads(letter, font) }
+
+    // The letters that have been passed have their answers.
     invariant every at, start in starts {
       if at < letter { start is none } else { letters.is_best_start(at, start) }
     }
@@ -124,6 +126,7 @@ fn best_starts(options: [u64], width: Width) -> List<Choice?> {
     fonts = options_for(options, width, letter)
     if bit_sets.is_empty(fonts) { continue }
 
+    // So this letter counts toward the changes.
     prove not letters.is_undrawable(letter)
     bit_sets.intersect(edit leaders, fonts)
     if bit_sets.is_empty(leaders) {

@@ -14,18 +14,6 @@ spec fn are_able_sets(sets: [u64], width: Int, fonts: [Font], title: Str) -> Boo
   }
 }
 
-// What the packed tables say about a text is what the caller's fonts say.
-proof fn index_agrees(index: Index, text: [u8]) {
-  claim every id in 0..index.fonts.size {
-    index.coverage.has_all(id, text) == index.fonts[id].has_all(text)
-  }
-
-  claim every id: FontId {
-    (holds(index.installed, id) and index.coverage.has_all(id, text))
-      == can_draw(index.fonts, id, text)
-  }
-}
-
 // A font has the text from one letter up to another just if it has each of those letters.
 proof fn has_all_by_letters(font: Font, title: Str, from: Int, to: Int) {
   require 0 <= from <= to <= letter_count(title)

@@ -63,8 +63,6 @@ proof fn same_fonts_miss_same_chars(fonts: [Font], others: [Font], titles: [Text
 
   decreases titles.size
 
-  prove every code: Int { is_missing(fonts, code) == is_missing(others, code) }
-
   if titles.size > 0 {
     same_fonts_miss_same_chars(fonts, others, titles[..titles.size - 1])
   }
@@ -79,7 +77,6 @@ proof fn same_fonts_miss_same_combinations(fonts: [Font], others: [Font], titles
   decreases titles.size
 
   prove every text: Text { is_drawable(fonts, text) == is_drawable(others, text) }
-  prove every code: Int { is_missing(fonts, code) == is_missing(others, code) }
 
   if titles.size > 0 {
     same_fonts_miss_same_combinations(fonts, others, titles[..titles.size - 1])
