@@ -35,175 +35,8 @@ Korean would complete 2 titles
 
 demo/main.stet is a longer example. To run it: `stet build demo/main.stet -o tmp/demo && tmp/demo`.
 
-## Pins, languages and emoji fonts
-The fewest changes alone can give a title a black heart, an emoji font's digits or the wrong country's letter shapes. To prevent that, mark your emoji fonts, pin letters to the fonts that should draw them, and give `split` the title's language.
-
-```stet
-import music/fontcover { Font, Index, Pin, Range }
-
-fn show(index: Index, title: Str, language: Str = "") {
-  runs = index.split(title, language).map(run => {
-    name: Str = if run.font is some(font) { index.names[font] } else { "undrawable" }
-    "{name}[{run.text}]"
-  })
-
-  Console.print(runs.join(" "))
-}
-
-fn app_fonts() -> List<Font> {
-  // This has the Latin letters that Brand lacks too, and leaves out the space.
-  latin = Pin { ranges: Range.parse_all("41-5a 61-7a c0-2ff 1e00-1eff") }
-  kanji = Pin { ranges: Range.parse_all("4e00-9fff"), language: "ja" }
-  [
-    Font { name: "Brand", ranges: Range.parse_all("20-7e a0-17f"), pins: [latin] },
-    Font { name: "Sans", ranges: Range.parse_all("20-7e a0-36f 1e00-1eff 2764") },
-    Font { name: "Chinese", ranges: Range.parse_all("20-7e 4e00-9fff") },
-    Font { name: "Japanese", ranges: Range.parse_all("20-7e 3040-30ff 4e00-9fff"), pins: [kanji] },
-    Font { name: "Emoji", ranges: Range.parse_all("20 30-39 2764 1f389"), is_emoji: true },
-  ]
-}
-
-fn main() {
-  index = Index(app_fonts())
-  show(index, "東京 (Live)")
-  show(index, "東京 (Live)", "ja-JP")
-  show(index, "I ❤\u{fe0f} NY")
-  show(index, "22 🎉")
-  show(index, "Sơn Tùng")  // Brand lacks ơ, so its pin is ignored for this title.
-  show(index, "Việt Nam")  // It lacks ệ too.
-}
-```
-```text
-Chinese[東京] Brand[ (Live)]
-Japanese[東京] Brand[ (Live)]
-Brand[I ] Emoji[❤️] Brand[ NY]
-Brand[22 ] Emoji[🎉]
-Sans[Sơn Tùng]
-Sans[Việt Nam]
-```
-
-To run it: `stet run demo/pins.stet`.
-
-- **A pin should cover its whole script, including the letters that its font lacks.** It's only ignored for a title if it covers the letter that the font can't draw. So a Latin pin that stopped at `24f` would give Brand[Vi] Sans[ệ] Brand[t Nam]. The one above has Vietnamese and Azerbaijani. If your titles use rarer Latin letters, such as `2c60-2c7f` or `a720-a7ff`, add those.
-- **Leave spaces out of a pin.** A pin that has the space takes it from other scripts' phrases too, so a Latin pin of `20-7e` would change font on both sides of every space in an Arabic title.
-- **A pin holds for a whole title or not at all.** If its font lacks a letter that it covers, and another font can draw that letter, the pin is ignored for that title. Each pin is judged alone, and an optional font's pins do nothing.
-- **The longest language wins.** A pin for "zh" applies to titles in "zh" and "zh-Hant", but gives way to one for "zh-Hant". A Traditional font needs more pins than that, as the next section shows. A pin with no language applies to every title. ASCII case is ignored, and "_" is read as "-".
-- **Emoji go to the emoji fonts,** whatever is pinned, and other letters stay out of those fonts unless they're pinned there. If no font of the right kind can draw a letter, it gets one that can.
-
-None of this changes which letters are undrawable, or what a scan reports. `is_emoji`, `pins`, `avoids` and the language may all be left out, but a pattern that takes a `Font` apart has to name the three fields or end with `..`.
-
-## Simplified and Traditional Chinese
-**A region doesn't imply a script.** Languages are matched by their spelling, so a pin for "zh-Hant" doesn't apply to a title in "zh-TW", which would get the font for "zh". A Traditional font needs pins for "zh-Hant", "zh-TW", "zh-HK" and "zh-MO". This has the same imports and `show` as the last example.
-
-```stet
-fn app_fonts() -> List<Font> {
-  han = Range.parse_all("4e00-9fff")
-  traditional =
-    ["zh-Hant", "zh-TW", "zh-HK", "zh-MO"].map(language => Pin { ranges: han, language })
-  [
-    Font { name: "Simplified", ranges: han, pins: [Pin { ranges: han, language: "zh" }] },
-    Font { name: "Traditional", ranges: han, pins: traditional },
-  ]
-}
-
-fn main() {
-  index = Index(app_fonts())
-  for language in ["zh-CN", "zh-TW", "zh_HK"] { show(index, "直骨", language) }
-}
-```
-```text
-Simplified[直骨]
-Traditional[直骨]
-Traditional[直骨]
-```
-
-To run it: `stet run demo/chinese.stet`.
-
-## Keeping a word in one font
-A split knows nothing of words. The order of preference settles a tie, even if that changes the font inside a word where a space would cost no more. So with no pins, the fonts below give Japanese[東京 Dvo] Sans[řák], and part a Persian word from its last letter, which should be joined to it.
-
-To prevent that, **pin the script to every font that should draw it.** A font that lacks one of the title's letters in that script then gives up all of them. This has the same imports and `show` as the last example.
-
-```stet
-fn latin_fonts() -> List<Font> {
-  script = Pin { ranges: Range.parse_all("41-5a 61-7a c0-2ff 1e00-1eff") }
-  [
-    Font { name: "Japanese", ranges: Range.parse_all("20-7e a0-ff 4e00-9fff"), pins: [script] },
-    Font { name: "Sans", ranges: Range.parse_all("20-7e a0-24f"), pins: [script] },
-  ]
-}
-
-fn arabic_fonts() -> List<Font> {
-  script = Pin { ranges: Range.parse_all("600-6ff") }
-  [
-    Font { name: "Arabic", ranges: Range.parse_all("20-7e 621-652"), pins: [script] },
-    Font { name: "Persian", ranges: Range.parse_all("20 600-6ff"), pins: [script] },
-  ]
-}
-
-fn main() {
-  latin = Index(latin_fonts())
-  show(latin, "東京 Dvořák")
-  show(latin, "東京 Live")
-
-  arabic = Index(arabic_fonts())
-  show(arabic, "Live عشقی")  // Only Persian has this word's last letter.
-  show(arabic, "Live عشق")
-}
-```
-```text
-Japanese[東京 ] Sans[Dvořák]
-Japanese[東京 Live]
-Arabic[Live ] Persian[عشقی]
-Arabic[Live عشق]
-```
-
-To run it: `stet run demo/words.stet`.
-
-A word can still be cut if none of those fonts has all of the title's letters in the script, or at a character that the pin leaves out, such as an apostrophe.
-
-## Letters that a font draws badly
-Japanese and Chinese fonts carry full-width Cyrillic, Greek and curly quotes, and using those saves a font change. A font's `avoids` rules it out for such letters, and leaves the choice among the other fonts open. This has the same imports and `show` as the last example.
-
-```stet
-fn main() {
-  quotes = Range.parse_all("2018-201d")
-  index = Index([
-    Font { name: "Sans", ranges: Range.parse_all("20-7e 400-4ff 2018-201d") },
-    Font {
-      name: "Chinese",
-      ranges: Range.parse_all("20-7e 2018-201d 4e00-9fff"),
-      avoids: quotes,
-      pins: [Pin { ranges: quotes, language: "zh" }],
-    },
-    Font {
-      name: "Japanese",
-      ranges: Range.parse_all("20-7e 391-3c9 401-451 3040-30ff 4e00-9fff"),
-      avoids: Range.parse_all("370-52f"),  // These are Greek and Cyrillic.
-    },
-  ])
-
-  show(index, "Кино の歌")
-  show(index, "“东京”")
-  show(index, "“东京”", "zh-Hans")
-  show(index, "Ω の歌")  // No other font has Ω, so Japanese still draws it.
-}
-```
-```text
-Sans[Кино ] Japanese[の歌]
-Sans[“] Chinese[东京] Sans[”]
-Chinese[“东京”]
-Japanese[Ω の歌]
-```
-
-To run it: `stet run demo/avoids.stet`.
-
-- **A letter's first character decides.** Avoiding an accent doesn't avoid the letters that carry it, and a wholly invisible letter is never avoided. The ranges may be in any order, may overlap, and may include characters that the font lacks.
-- **Pins come first.** A letter that's covered by pins that hold gets their fonts, whatever those avoid.
-- **The rule for emoji fonts comes last,** and chooses among the fonts that are left. So an emoji that its emoji fonts avoid goes to a text font, and a digit that its text fonts avoid goes to an emoji font that has it.
-- **Avoiding a letter never makes it undrawable.** If every font that can draw it avoids it, they all keep it, and an optional font doesn't count. To stop a font from ever drawing a character, leave it out of the font's `ranges`.
-
-Avoided ranges don't change a scan or `fonts_for` either.
+## Controlling the choice of fonts
+The fewest changes alone can give a title a black heart, an emoji font's digits or the wrong country's letter shapes. To prevent that, designers can pin letters to a font, by language, keep a font from the letters that it draws badly, and name their emoji fonts. [DESIGNING.md](DESIGNING.md) shows how.
 
 ## Calls
 | Call | What it does |

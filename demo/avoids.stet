@@ -1,4 +1,4 @@
-// Keeps two fonts from drawing their full-width letters. README.md shows this example.
+// Keeps two fonts from drawing their full-width letters. DESIGNING.md shows this example.
 import fontcover { Font, Index, Pin, Range }
 import ./runs { show }
 

@@ -1,6 +1,6 @@
 import system { FakeLog, FakeStdout }
 
-test "the example of avoided ranges prints what the README says" {
+test "the example of avoided ranges prints what DESIGNING.md says" {
   var stdout = FakeStdout.new()
   code = with Console = edit stdout, Log = FakeLog.new() { main() }
   expect code == 0

@@ -1,4 +1,4 @@
-// Gives each kind of Chinese its own font. README.md shows this example.
+// Gives each kind of Chinese its own font. DESIGNING.md shows this example.
 import fontcover { Font, Index, Pin, Range }
 import ./runs { show }
 

@@ -1,6 +1,6 @@
 import system { FakeLog, FakeStdout }
 
-test "the example of Chinese fonts prints what the README says" {
+test "the example of Chinese fonts prints what DESIGNING.md says" {
   var stdout = FakeStdout.new()
   code = with Console = edit stdout, Log = FakeLog.new() { main() }
   expect code == 0

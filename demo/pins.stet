@@ -1,4 +1,4 @@
-// Pins letters to fonts, by language, and names an emoji font. README.md shows this example.
+// Pins letters to fonts, by language, and names an emoji font. DESIGNING.md shows this example.
 import fontcover { Font, Index, Pin, Range }
 import ./runs { show }
 

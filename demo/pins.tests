@@ -1,7 +1,7 @@
 import system { FakeLog, FakeStdout }
 import unicode
 
-test "the example of pins prints what the README says" {
+test "the example of pins prints what DESIGNING.md says" {
   var stdout = FakeStdout.new()
   code = with Console = edit stdout, Log = FakeLog.new() { main() }
   expect code == 0

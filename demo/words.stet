@@ -1,4 +1,4 @@
-// Keeps a tie from changing the font inside a word. README.md shows this example.
+// Keeps a tie from changing the font inside a word. DESIGNING.md shows this example.
 import fontcover { Font, Index, Pin, Range }
 import ./runs { show }
 

@@ -1,7 +1,7 @@
 import random
 import system { FakeLog, FakeStdout }
 
-test "the example of whole words prints what the README says" {
+test "the example of whole words prints what DESIGNING.md says" {
   var stdout = FakeStdout.new()
   code = with Console = edit stdout, Log = FakeLog.new() { main() }
   expect code == 0

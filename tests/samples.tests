@@ -38,7 +38,7 @@ pub fn shown(index: Index, title: Str, language: Str = "") -> Text {
 
 pub fn in_app_fonts(title: Str) -> Text { shown(app_index(), title) }
 
-// This is the Latin pin that designers are advised to use.
+// This is the Latin pin that DESIGNING.md advises.
 pub const latin = "41-5a 61-7a c0-2ff 1e00-1eff"
 
 // An app's fonts, once its designers have pinned each script and named their emoji font.
