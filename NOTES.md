@@ -33,5 +33,6 @@ In those rules:
 ### Characters, runs and scans
 - The invisible characters are Unicode's default ignorables, apart from nine that HarfBuzz would draw as a box: the Hangul fillers U+115F, U+1160, U+3164 and U+FFA0, and also U+180F and U+1BCA0 to U+1BCA3.
 - An undrawable letter isn't a font change. The letters on its two sides count as neighbors, so they keep one font if they can.
+- Neighboring undrawable letters make one run.
 - An empty title has no runs, and a scan counts it as complete.
 - If a font lists an "am" and lacks one of its parts, it's the "am" that a scan can list as missing, and not the part.

@@ -51,7 +51,7 @@ The fewest changes alone can give a title a black heart, an emoji font's digits 
 | `Pin { ranges, language }` | Keeps those letters in the font that has this among its `pins`. The language may be left out. |
 | `Index(fonts)` | Builds the index, for any number of fonts. A font's id is its position in this list, and `index.names[id]` is its name. |
 | `index.split(title, language)` | Returns the runs. The language may be left out. Each run has its `text`, its `start` in bytes, and its `font`, which is none if it's undrawable. |
-| `index.scan(titles)` | Returns a `Report` of what's missing, and of each optional font's gain. Its `best_gain()` is the font to add. |
+| `index.scan(titles)` | Returns a `Report` of what's missing, and of each optional font's gain. Its `best_gain()` says which font to add. |
 | `Scanner(index)` | Does the same for a catalog that isn't all in memory, with `add(title)` and `report()`. |
 | `index.fonts_for(char)` | Lists the fonts that have a character. |
 | `index.footprint()` | Says how large the index's tables are. Its `bytes` include the tables for pins, avoided ranges and emoji fonts, and its two counts don't. |
@@ -62,7 +62,7 @@ These are proved for any fonts, titles and languages, and `stet prove --list-cla
 **A split**
 - The runs, joined together, are exactly the title. Each run's text is what the title has at its `start`. No run is empty, and neighbors never have the same font.
 - Every run begins with a whole letter, so a letter and its marks share a font or are undrawable together. No run after the first begins with a mark, even behind invisible characters.
-- An ordinary letter never needs a font that has the skin tone after it.
+- A skin tone either begins its letter, or comes after a picture in it, such as ✌. So an ordinary letter never needs a font that has the skin tone after it.
 - A run's font can draw all of its letters. A letter is undrawable if no font can draw it, and never otherwise, whatever the policy and the language.
 - Every drawable letter gets a font that it's allowed, by the rules in [NOTES.md](NOTES.md). With no policy, it's allowed every font that can draw it.
 - An emoji gets an emoji font, if one can draw it and doesn't avoid it.
@@ -80,7 +80,7 @@ These are proved for any fonts, titles and languages, and `stet prove --list-cla
 **The index**
 - `fonts_for` lists exactly the fonts that have a character, including optional ones, in order of preference.
 - `Range(first, last)` accepts just the ranges that are in order and within Unicode.
-- No input can make one of the calls above panic, and building, splitting and scanning always finish. The one exception is that a `Scanner` panics after 2^63 - 1 titles.
+- No fonts, ranges, pins, languages or titles can make one of the calls above panic, and building, splitting and scanning always finish. The one exception is that a `Scanner` panics after 2^63 - 1 titles.
 
 **These are only tested**
 - `Range.parse_all` reads the right ranges from a text, and refuses a text that isn't ranges.
@@ -102,7 +102,7 @@ A font *can draw* a letter if the font isn't optional and has all of the letter'
 These hold however the fonts are set up. DESIGNING.md gives the limits of pins and avoided ranges, and says when a font can change inside a word.
 
 - **Ranges don't say what a font really draws.** A font that has the parts of a flag or a joined emoji is taken to draw it, whether or not it has one picture for the whole, or has it in color.
-- **A flag's tags are invisible characters.** So Scotland's flag goes to the first emoji font that has the plain black flag, U+1F3F4, even if a later one also lists the tags. A scan calls it complete.
+- **A flag's tags are invisible characters.** So Scotland's flag can go to an emoji font that has only the plain black flag, U+1F3F4, though a later one also lists the tags. A scan calls it complete.
 - **A symbol that's text by default is only an emoji with its U+FE0F.** So if your catalog has dropped that character, ❤ goes to a text font that has it. So do a few joined emoji, such as U+1F3F3 U+200D U+26A7, the transgender flag.
 - **A skin tone joins any picture,** even one that takes no tone, such as ©, ® or ™. That can make the picture undrawable.
 - **Some text that a renderer could draw is called undrawable.** A font that has `é` can't draw `e` with a combining accent unless it has those two characters. If your renderer composes them, pass your titles through `unicode.nfc` first. Other characters that a renderer can stand in for, such as U+06C0 and the ideographic space U+3000, need a font too. So do tabs, line breaks, and all other spaces and control characters.
