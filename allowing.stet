@@ -66,54 +66,52 @@ inline fn Index.allowed_fonts(self, title: Str, ends: [Size], language: Str) -> 
   claim terminates
   claim are_allowed_sets(result, @coverage.width, @fonts, title, language)
 
-  var options = @able_fonts(title, ends)
-  if @policy is some(policy) {
-    policy.narrow(edit options, self, title, ends, language)
-  } else {
-    proof able_sets_are_allowed(options, @coverage.width, @fonts, title, language)
-  }
+  if @policy is some(policy) { return policy.allowed_fonts(self, title, ends, language) }
 
-  options
+  able = @able_fonts(title, ends)
+  proof able_sets_are_allowed(able, @coverage.width, @fonts, title, language)
+  able
 }
 
-// Takes the set of fonts that can draw each letter, and keeps those that the letter is allowed.
-inline fn Policy.narrow(
+// This narrows each set as soon as it's made, while it's in the cache. A second pass over the
+// result of `able_fonts` would be slower for a long title in many fonts.
+inline fn Policy.allowed_fonts(
   self,
-  edit options: [u64],
   index: Index,
   title: Str,
   ends: [Size],
   language: Str,
-) {
+) -> List<u64> {
   spec fonts = index.fonts
 
   proved require @is_of(fonts, index.coverage.width) and are_ends(ends, title)
-  proved require are_able_sets(options, index.coverage.width, fonts, title)
   claim never panics
   claim terminates
-  claim are_allowed_sets(options, index.coverage.width, fonts, title, language)
+  claim are_allowed_sets(result, index.coverage.width, fonts, title, language)
 
   width = index.coverage.width
-  held = @pins.holding(index, options, title, ends, language)
-  var start: Size = 0
+  held = @pins.holding(index, title, ends, language)
+  var options = bit_sets.room_for(ends.size, width), start: Size = 0
+  spec var sets: [List<u64>] = []
   for done, end in ends {
     invariant start == cuts(title)[done]
-    invariant every at in 0..done {
-      are_allowed(bit_sets.nth(options, width, at), fonts, title, language, letter(title, at))
+    invariant sets.size == done and options == sets.flat_map(set => set)
+    invariant every at, set in sets {
+      set.size == width and are_allowed(set, fonts, title, language, letter(title, at))
     }
 
-    invariant every at in done..ends.size {
-      bit_sets.nth(options, width, at) == bit_sets.nth(old options, width, at)
-    }
-
-    spec before = options
-    @keep_allowed(edit options.chunk(done, width), title[start..end], held)
-    proof bit_sets.other_sets_stay(before, options, width, done)
-    spec able = bit_sets.nth(before, width, done)
-    spec kept = bit_sets.nth(options, width, done)
-    proof kept_fonts_are_allowed(self, fonts, title, language, done, held, able, kept)
+    known = options.size
+    text = title[start..end]
+    index.push_able(edit options, text)
+    spec able = options[known..]
+    @keep_allowed(edit options[known..], text, held)
+    proof kept_fonts_are_allowed(self, fonts, title, language, done, held, able, options[known..])
+    spec sets = sets + [options[known..]]
     start = end
   }
+
+  proof bit_sets.joined_sets(sets, width)
+  options
 }
 
 // Takes the fonts that can draw `letter`, and keeps those that it's allowed. `held` is the set

@@ -35,6 +35,18 @@ inline fn Index.keep_having(self, edit set: [u64], letter: Str) {
   @coverage.narrow(edit set, letter)
 }
 
+// Puts the set of fonts that can draw `letter` at the end of `sets`.
+inline fn Index.push_able(self, edit sets: List<u64>, letter: Str) {
+  proved require letter.size > 0
+  claim never panics
+  claim sets.size == old sets.size + @coverage.width and sets[..old sets.size] == old sets
+  claim are_able(sets[old sets.size..], @fonts, letter)
+
+  known = sets.size
+  sets.extend(@installed)
+  @keep_having(edit sets[known..], letter)
+}
+
 // Returns the set of fonts that can draw each letter, with the sets end to end.
 inline fn Index.able_fonts(self, title: Str, ends: [Size]) -> List<u64> {
   proved require are_ends(ends, title)
@@ -43,8 +55,7 @@ inline fn Index.able_fonts(self, title: Str, ends: [Size]) -> List<u64> {
   claim are_able_sets(result, @coverage.width, @fonts, title)
 
   width = @coverage.width
-  var options = List<u64>(), start: Size = 0
-  if ends.size.checked_mul(width) is some(words) { options.reserve(words) }
+  var options = bit_sets.room_for(ends.size, width), start: Size = 0
   spec var sets: [List<u64>] = []
   for done, end in ends {
     invariant start == cuts(title)[done]
@@ -53,9 +64,8 @@ inline fn Index.able_fonts(self, title: Str, ends: [Size]) -> List<u64> {
       set.size == width and are_able(set, @fonts, letter(title, at))
     }
 
-    known = options.size
-    options.extend(@installed)
-    @keep_having(edit options[known..], title[start..end])
+    spec known = options.size
+    @push_able(edit options, title[start..end])
     spec sets = sets + [options[known..]]
     start = end
   }

@@ -86,23 +86,14 @@ fn Pins.matching(self, language: Str) -> List<u64> {
   found
 }
 
-// Returns the set of pins that hold for a title, given where each of its letters ends. `able` has
-// the set of fonts that can draw each one.
-fn Pins.holding(
-  self,
-  index: Index,
-  able: [u64],
-  title: Str,
-  ends: [Size],
-  language: Str,
-) -> List<u64> {
+// Returns the set of pins that hold for a title, given where each of its letters ends.
+fn Pins.holding(self, index: Index, title: Str, ends: [Size], language: Str) -> List<u64> {
   proved require @are_of(index.fonts) and are_ends(ends, title)
-  proved require are_able_sets(able, index.coverage.width, index.fonts, title)
   claim never panics
   claim terminates
   claim result.size == @coverage.width and @are_held(result, index.fonts, title, language)
 
-  var held = @matching(language), start: Size = 0
+  var held = @matching(language), able = List<u64>(), start: Size = 0
   for done, end in ends {
     invariant start == cuts(title)[done] and held.size == @coverage.width
     invariant every number, entry in @entries {
@@ -112,7 +103,7 @@ fn Pins.holding(
         })
     }
 
-    @drop_stopped(edit held, title[start..end], able.chunk(done, index.coverage.width), index.fonts)
+    @drop_stopped(edit held, index, title[start..end], edit able)
     start = end
   }
 
@@ -120,29 +111,25 @@ fn Pins.holding(
 }
 
 // Removes from `held` each pin that covers `letter`, if some font can draw that and the pin's
-// can't. `able` is the set of fonts that can draw the letter.
-fn Pins.drop_stopped(
-  self,
-  edit held: [u64],
-  letter: Str,
-  able: [u64],
-  fonts: ProofOnly<List<Font>>,
-) {
-  proved require are_from(@entries, fonts) and are_able(able, fonts, letter)
-  proved require fonts.size <= Size.max_items()
-  proved require held.size == @coverage.width and @fit(able.size)
+// can't. `able` is room for a set of fonts, to save allocating one for each letter.
+fn Pins.drop_stopped(self, edit held: [u64], index: Index, letter: Str, edit able: List<u64>) {
+  proved require are_from(@entries, index.fonts) and held.size == @coverage.width
   claim never panics
   claim terminates
   claim every number, entry in @entries {
     holds(held, number)
-      == (holds(old held, number) and not entry.pin.is_stopped_by(fonts, entry.font, letter))
+      == (holds(old held, number) and not entry.pin.is_stopped_by(index.fonts, entry.font, letter))
   }
 
-  // Finding a letter's kind costs more than these tests, so it comes last.
+  // These tests are in order of cost.
   covering = @coverage.members_with(letter.chars.first() else return)
-  if not bit_sets.overlap(held, covering) or bit_sets.is_empty(able) { return }
+  if not bit_sets.overlap(held, covering) { return }
   if letter_kinds.kind_of(letter) is not :plain(_) { return }
   prove every number, entry in @entries { holds(covering, number) == entry.pin.covers(letter) }
+
+  able.clear()
+  index.push_able(edit able, letter)
+  if bit_sets.is_empty(able) { return }
 
   var from: Size = 0
   while bit_sets.next_shared(held, covering, from) is some(number) {

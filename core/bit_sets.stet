@@ -39,6 +39,16 @@ pub fn empty(width: Width) -> List<u64> {
   List.filled(width, u64(0))
 }
 
+// Returns an empty list that has room for this many sets, end to end.
+pub inline fn room_for(count: Size, width: Width) -> List<u64> {
+  claim never panics
+  claim result.size == 0
+
+  var words = List<u64>()
+  if count.checked_mul(width) is some(size) { words.reserve(size) }
+  words
+}
+
 // Puts in every member that the set has room for.
 pub fn add_all(edit set: [u64]) {
   claim every member: Size { holds(set, member) == (member < 64 * set.size) }
@@ -213,14 +223,4 @@ pub proof fn joined_sets(sets: [List<u64>], width: Int) {
   claim every n, set in sets { nth(sets.flat_map(each => each), width, n) == set }
 
   if sets.last() is some(last) { joined_sets(sets[..sets.size - 1], width) }
-}
-
-// Changing one of the sets that lie end to end leaves the others as they were.
-pub proof fn other_sets_stay(before: [u64], after: [u64], width: Int, n: Int) {
-  require width > 0 and 0 <= n and n * width + width <= before.size == after.size
-  require after[..n * width] == before[..n * width]
-  require after[n * width + width..] == before[n * width + width..]
-  claim every other: Size {
-    other == n or nth(after, width, other) == nth(before, width, other)
-  }
 }
